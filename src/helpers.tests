@@ -1,0 +1,18 @@
+// Trees for the tests of every module.
+import ./tree { Tree }
+
+// Inserts the values in this order, without rebalancing.
+pub fn tree_of(values: [Int]) -> Tree {
+  var tree = Tree.empty
+  for value in values { tree = tree.inserted(value) }
+  tree
+}
+
+// Writes a tree as "(1 2 (. 3 4))", where a dot is a missing child.
+pub fn sketch(tree: Tree) -> Text {
+  match tree {
+    :empty => "."
+    :node(:empty, value, :empty) => "{value}"
+    :node(left, value, right) => "({sketch(left)} {value} {sketch(right)})"
+  }
+}

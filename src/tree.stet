@@ -1,0 +1,176 @@
+// Binary search trees, and rotating them. Heights aren't stored, so they can't be out of date.
+
+pub type Tree = empty | node(left: Tree, value: Int, right: Tree)
+
+// Names a child, or the direction of a rotation. A list of sides is a route down from the root.
+pub type Side = left | right
+
+pub table Side.opposite(self) -> Side {
+  :left  => :right
+  :right => :left
+}
+
+// Rotating left lowers the node to the left, and lifts its right child into its place.
+pub data Move { route: List<Side>, direction: Side }
+
+// The values from left to right.
+pub spec fn in_order(tree: Tree) -> [Int] {
+  :node(left, value, right) = tree else return []
+  in_order(left) + [value] + in_order(right)
+}
+
+// The number of nodes on the longest way down.
+pub spec fn levels(tree: Tree) -> Int {
+  claim result >= 0
+
+  :node(left, _, right) = tree else return 0
+  1 + max(levels(left), levels(right))
+}
+
+// No node has two sides that differ in height by more than one.
+pub spec fn is_avl(tree: Tree) -> Bool {
+  :node(left, _, right) = tree else return true
+  -1 <= levels(left) - levels(right) <= 1 and is_avl(left) and is_avl(right)
+}
+
+// The tree after a rotation at the end of the route, or none if no child is there to lift.
+pub spec fn rotation(tree: Tree, route: [Side], direction: Side) -> Tree? {
+  :node(left, value, right) = tree else return none
+  if route.size > 0 {
+    return match route[0] {
+      :left => :node(try rotation(left, route[1..], direction), value, right)
+      :right => :node(left, value, try rotation(right, route[1..], direction))
+    }
+  }
+
+  match (direction, left, right) {
+    (:left, a, :node(b, lifted, c)) => :node(:node(a, value, b), lifted, c)
+    (:right, :node(a, lifted, b), c) => :node(a, lifted, :node(b, value, c))
+    else => none
+  }
+}
+
+pub fn Tree.value(self) -> Int? {
+  if self is :node(_, value, _) { value } else { none }
+}
+
+// The children of an empty tree are empty too.
+pub fn Tree.child(self, side: Side) -> Tree {
+  :node(left, _, right) = self else return :empty
+  if side is :left { left } else { right }
+}
+
+pub fn Tree.at(self, route: [Side]) -> Tree {
+  [side, ..] = route else return self
+  @child(side).at(route[1..])
+}
+
+pub fn Tree.values(self) -> List<Int> {
+  claim result == in_order(self)
+
+  :node(left, value, right) = self else return []
+  left.values() + [value] + right.values()
+}
+
+pub fn Tree.height(self) -> Int {
+  claim result == levels(self)
+
+  :node(left, _, right) = self else return 0
+  1 + max(left.height(), right.height())
+}
+
+// How much taller this side is than the other one.
+pub fn Tree.lean(self, side: Side) -> Int {
+  @child(side).height() - @child(side.opposite()).height()
+}
+
+// Whether the root's two sides differ in height by more than one.
+pub fn Tree.is_red(self) -> Bool {
+  claim result == (self is :node(left, _, right) and (levels(left) - levels(right)).abs() > 1)
+
+  @lean(:left).abs() > 1
+}
+
+pub fn Tree.red_count(self) -> Int {
+  claim result >= 0 and (result == 0) == is_avl(self)
+
+  :node(left, _, right) = self else return 0
+  left.red_count() + right.red_count() + if @is_red() { 1 } else { 0 }
+}
+
+pub fn Tree.is_balanced(self) -> Bool {
+  claim result == is_avl(self)
+
+  @red_count() == 0
+}
+
+// Returns none if the route leads to no node, or to one that has no child to lift.
+pub fn Tree.rotated(self, route: [Side], direction: Side) -> Tree? {
+  claim result == rotation(self, route, direction)
+
+  // No value is lost, added or moved out of order.
+  claim if result is some(after) { in_order(after) == in_order(self) }
+
+  :node(left, value, right) = self else return none
+  match (route.first(), direction) {
+    (some(:left), _) => :node(try left.rotated(route[1..], direction), value, right)
+    (some(:right), _) => :node(left, value, try right.rotated(route[1..], direction))
+    (none, :left) => {
+      :node(inner, lifted, outer) = right else return none
+      :node(:node(left, value, inner), lifted, outer)
+    }
+    (none, :right) => {
+      :node(outer, lifted, inner) = left else return none
+      :node(outer, lifted, :node(inner, value, right))
+    }
+  }
+}
+
+// The route to each node, from left to right.
+pub fn Tree.routes(self) -> List<List<Side>> {
+  :node(left, _, right) = self else return []
+  var routes = left.routes().map(route => through(:left, route))
+  routes.push([])
+  routes + right.routes().map(route => through(:right, route))
+}
+
+// Extends a route that starts at a child, so that it starts at the parent.
+pub fn through(side: Side, route: [Side]) -> List<Side> {
+  var longer: List<Side> = [side]
+  longer.extend(route)
+  longer
+}
+
+// Every rotation that can be made.
+pub fn Tree.moves(self) -> List<Move> {
+  @routes().flat_map(route => {
+    Side.all
+      .filter(direction => @at(route).child(direction.opposite()) is not :empty)
+      .map(direction => Move { route, direction })
+  })
+}
+
+// Adds a leaf, without rebalancing. A value that's already there changes nothing.
+pub fn Tree.inserted(self, new: Int) -> Tree {
+  match self {
+    :empty => :node(:empty, new, :empty)
+    :node(left, value, right) if new < value => :node(left.inserted(new), value, right)
+    :node(left, value, right) if new > value => :node(left, value, right.inserted(new))
+    else => self
+  }
+}
+
+// Removes a value, without rebalancing. A node with two children is replaced by its successor.
+pub fn Tree.deleted(self, target: Int) -> Tree {
+  :node(left, value, right) = self else return :empty
+  if target < value { return :node(left.deleted(target), value, right) }
+  if target > value { return :node(left, value, right.deleted(target)) }
+  if left is :empty { return right }
+  successor = right.smallest() else return left
+  :node(left, successor, right.deleted(successor))
+}
+
+fn Tree.smallest(self) -> Int? {
+  :node(left, value, _) = self else return none
+  left.smallest() else value
+}
