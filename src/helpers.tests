@@ -16,3 +16,17 @@ pub fn sketch(tree: Tree) -> Text {
     :node(left, value, right) => "({sketch(left)} {value} {sketch(right)})"
   }
 }
+
+// Every search tree whose values are `low` up to, but not including, `high`.
+pub fn every_tree(low: Int, high: Int) -> List<Tree> {
+  if low == high { return [:empty] }
+  var trees = List<Tree>()
+  for root in low..high {
+    rights = every_tree(root + 1, high)
+    for left in every_tree(low, root) {
+      for right in rights { trees.push(:node(left, root, right)) }
+    }
+  }
+
+  trees
+}

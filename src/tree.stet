@@ -105,22 +105,22 @@ pub fn Tree.is_balanced(self) -> Bool {
 }
 
 // Returns none if the route leads to no node, or to one that has no child to lift.
-pub fn Tree.rotated(self, route: [Side], direction: Side) -> Tree? {
-  claim result == rotation(self, route, direction)
+pub fn Tree.rotated(take self, route: [Side], direction: Side) -> Tree? {
+  claim result == rotation(old self, route, direction)
 
   // No value is lost, added or moved out of order.
-  claim if result is some(after) { in_order(after) == in_order(self) }
+  claim if result is some(after) { in_order(after) == in_order(old self) }
 
-  :node(left, value, right) = self else return none
+  :node(left, value, right) = take self else return none
   match (route.first(), direction) {
     (some(:left), _) => :node(try left.rotated(route[1..], direction), value, right)
     (some(:right), _) => :node(left, value, try right.rotated(route[1..], direction))
     (none, :left) => {
-      :node(inner, lifted, outer) = right else return none
+      :node(inner, lifted, outer) = take right else return none
       :node(:node(left, value, inner), lifted, outer)
     }
     (none, :right) => {
-      :node(outer, lifted, inner) = left else return none
+      :node(outer, lifted, inner) = take left else return none
       :node(outer, lifted, :node(inner, value, right))
     }
   }

@@ -1,0 +1,92 @@
+// Finds the next rotation from the tree alone, with no memory of how it got that way.
+//
+// The rule is the textbook's: repair a red node that has no red below it. It needs one exception.
+// The first half of a zigzag can turn the child red, and repairing that child would undo the first
+// half, forever. So a zigzag that's half done is finished first.
+part proofs/hints
+
+import ./tree { Move, Side, Tree, is_avl, levels, rotation, through }
+
+// The shape at the red node that a hint works on.
+pub type Reason =
+  // Its taller child leans the same way as it does.
+  | straight
+  // Its taller child doesn't lean.
+  | level
+  // Its taller child leans the other way, so the hint rotates that child.
+  | zigzag
+  // Its taller child is red too, as the first half of a zigzag can leave it.
+  | half_turned
+
+pub data Hint { move: Move, reason: Reason }
+
+// The route to the red node that this hint works on.
+pub fn Hint.red_route(self) -> [Side] {
+  if @reason is :zigzag { @move.route[..@move.route.size - 1] } else { @move.route }
+}
+
+// The taller side of that red node.
+pub fn Hint.heavy_side(self) -> Side {
+  if @reason is :zigzag { @move.direction } else { @move.direction.opposite() }
+}
+
+pub fn hint_for(tree: Tree) -> Hint? {
+  // There's a hint for as long as any node is red.
+  claim (result is none) == is_avl(tree)
+  claim result?.reason == next_reason(tree)
+
+  // Its rotation can be made, and brings the end closer.
+  claim if result is some(hint) {
+    rotation(tree, hint.move.route, hint.move.direction) is some(after) and is_closer(after, tree)
+  }
+
+  :node(left, _, right) = tree else return none
+  heavy: Side = if left.height() > right.height() { :left } else { :right }
+  lower_root = Move { route: [], direction: heavy.opposite() }
+  if is_half_turned(tree, heavy) { return Hint { move: lower_root, reason: :half_turned } }
+  if hint_for(left) is some(hint) { return hint.below(:left) }
+  if hint_for(right) is some(hint) { return hint.below(:right) }
+  if not tree.is_red() { return none }
+
+  lean = tree.child(heavy).lean(heavy)
+  if lean < 0 {
+    return Hint { move: Move { route: [heavy], direction: heavy }, reason: :zigzag }
+  }
+
+  Hint { move: lower_root, reason: if lean == 0 { :level } else { :straight } }
+}
+
+// A fresh insertion can also leave two reds in a line, but never above a level grandchild.
+fn is_half_turned(tree: Tree, heavy: Side) -> Bool {
+  child = tree.child(heavy)
+  tree.lean(heavy) >= 2 and child.lean(heavy) == 2 and child.child(heavy).lean(heavy) == 0
+}
+
+fn Hint.below(self, side: Side) -> Hint {
+  Hint { ..self, move: Move { route: through(side, @move.route), direction: @move.direction } }
+}
+
+// The tree after making each hint's rotation in turn.
+pub spec fn followed(tree: Tree, hints: [Hint]) -> Tree? {
+  last = hints.last() else return tree
+  rotation(try followed(tree, hints[..hints.size - 1]), last.move.route, last.move.direction)
+}
+
+// Asks for a hint and follows it, until there are no more.
+pub fn textbook_repair(tree: Tree) -> List<Hint> {
+  // Following the hints always finishes the repair, from any tree at all.
+  claim terminates
+  claim followed(tree, result) is some(end) and is_avl(end)
+
+  var current = tree, hints = List<Hint>()
+  while hint_for(current) is some(hint) {
+    invariant followed(tree, hints) == current
+    decreases (total_height(current), wait(current))
+
+    current = current.rotated(hint.move.route, hint.move.direction)
+      else panic("a hint can always be followed")
+    hints.push(hint)
+  }
+
+  hints
+}

@@ -1,0 +1,58 @@
+import ./helpers { every_tree, tree_of }
+
+// Lists each hint as its reason, its direction and the value that it rotates.
+fn advice(values: [Int]) -> Text {
+  var tree = tree_of(values), steps = List<Text>()
+  for hint in textbook_repair(tree) {
+    value = tree.at(hint.move.route).value() else panic("no node")
+    steps.push("{hint.reason.name} {hint.move.direction.name} {value}")
+    tree = tree.rotated(hint.move.route, hint.move.direction) else panic("no rotation")
+  }
+
+  steps.join(", ")
+}
+
+test "the textbook's cases get the textbook's rotations" {
+  expect advice([2, 1, 3]) == ""
+  expect advice([3, 2, 1]) == "straight right 3"
+  expect advice([1, 2, 3]) == "straight left 1"
+  expect advice([3, 1, 2]) == "zigzag left 1, straight right 3"
+  expect advice([1, 3, 2]) == "zigzag right 3, straight left 1"
+  expect advice([4, 2, 1, 3]) == "level right 4"
+}
+
+test "of two reds after an insertion, the lower one is repaired" {
+  expect advice([4, 5, 3, 2, 1]) == "straight right 3"
+}
+
+test "a zigzag is finished even if its first half turns the child red" {
+  expect advice([5, 2, 6, 1, 4, 3]) == "zigzag left 2, half_turned right 5"
+  expect advice([2, 5, 1, 6, 3, 4]) == "zigzag right 5, half_turned left 2"
+}
+
+test "every hint names a red node and its taller side" {
+  for tree in every_tree(0, each(0..=8)) {
+    hint = hint_for(tree) else continue
+    expect tree.at(hint.red_route()).lean(hint.heavy_side()) >= 2
+  }
+}
+
+// The proof says that the hints end, but not how soon. These figures were measured, and are here to
+// show when a change makes the way out longer.
+test "the most hints that a small tree of each size can need" {
+  most = [3, 4, 5, 6, 7, 8, 9].map(size => {
+    every_tree(0, size).map(tree => textbook_repair(tree).size).max() else 0
+  })
+
+  expect most == [2, 3, 4, 6, 8, 11, 14]
+}
+
+test "the hints that a chain as long as the largest exercise needs" {
+  var line = List<Int>(), zigzag = List<Int>()
+  for at in 0..32 {
+    line.push(at)
+    zigzag.push(if at % 2 == 0 { at } else { 100 - at })
+  }
+
+  expect (textbook_repair(tree_of(line)).size, textbook_repair(tree_of(zigzag)).size) == (88, 91)
+}

@@ -1,0 +1,64 @@
+// Why the hints can't go around in a circle.
+//
+// No hint raises the sum of all the nodes' heights, and a `straight` or `half_turned` one lowers
+// it. The others can't put that off forever: a `zigzag` is followed at once by one that lowers it,
+// and a `level` one reduces how far the red nodes are out of balance.
+part of hints
+
+spec fn total_height(tree: Tree) -> Int {
+  claim result >= 0
+
+  :node(left, _, right) = tree else return 0
+  levels(tree) + total_height(left) + total_height(right)
+}
+
+// Positive if the left side is taller.
+spec fn tilt(tree: Tree) -> Int {
+  :node(left, _, right) = tree else return 0
+  levels(left) - levels(right)
+}
+
+spec fn total_excess(tree: Tree) -> Int {
+  claim result >= 0
+
+  :node(left, _, right) = tree else return 0
+  max(tilt(tree).abs() - 1, 0) + total_excess(left) + total_excess(right)
+}
+
+spec fn next_reason(tree: Tree) -> Reason? {
+  claim (result is none) == is_avl(tree)
+
+  :node(left, _, right) = tree else return none
+  if tilt(tree) >= 2 and tilt(left) == 2 and left is :node(outer, _, _) and tilt(outer) == 0 {
+    return :half_turned
+  }
+
+  if tilt(tree) <= -2 and tilt(right) == -2 and right is :node(_, _, outer) and tilt(outer) == 0 {
+    return :half_turned
+  }
+
+  if next_reason(left) is some(reason) { return reason }
+  if next_reason(right) is some(reason) { return reason }
+  if -1 <= tilt(tree) <= 1 { return none }
+
+  outward = if tilt(tree) > 0 { tilt(left) } else { -tilt(right) }
+  if outward < 0 { :zigzag } else if outward == 0 { :level } else { :straight }
+}
+
+// Falls with each hint that leaves the total height as it was.
+spec fn wait(tree: Tree) -> Int {
+  match next_reason(tree) {
+    some(:level) => 2 + total_excess(tree)
+    some(:zigzag) => 1
+    else => 0
+  }
+}
+
+spec fn is_closer(after: Tree, before: Tree) -> Bool {
+  keeps_heights = levels(after) == levels(before) and total_height(after) == total_height(before)
+  match next_reason(before) {
+    some(:level) => keeps_heights and total_excess(after) < total_excess(before)
+    some(:zigzag) => keeps_heights and next_reason(after) is some(:straight | :half_turned)
+    else => levels(after) <= levels(before) and total_height(after) < total_height(before)
+  }
+}
