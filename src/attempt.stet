@@ -1,0 +1,122 @@
+// A student's work on one exercise: walking, rotating, undoing and asking for hints.
+import ./exercises { Exercise }
+import ./hints { Hint, hint_for }
+import ./tree { Side, Tree, in_order, is_avl, rotation }
+
+// A tree, and the route to the node that the student is on.
+pub data Position { tree: Tree, cursor: List<Side> }
+
+// Why a key did nothing.
+pub type Refusal =
+  | at_root
+  | at_leaf
+  | no_child(Side)
+  | nothing_to_lift(direction: Side)
+  | nothing_to_undo
+  | already_balanced
+
+// How an exercise ended.
+pub type Outcome =
+  // Solved with no hint, in no more rotations than the textbook takes.
+  | clean
+  // Solved with no hint, in more rotations.
+  | roundabout
+  | hinted
+  | skipped
+
+pub type Attempt {
+  pub readonly exercise: Exercise,
+  pub readonly position: Position,
+  // The position before each rotation that hasn't been undone.
+  pub readonly history: List<Position> = [],
+  // This includes the rotations that were undone.
+  pub readonly rotations: Size = 0,
+  has_had_hint: Bool = false,
+  shows_hint: Bool = false,
+}
+  // Whatever the student does, the tree has the exercise's values, in the same order.
+  claim in_order(@position.tree) == in_order(@exercise.broken)
+  claim every earlier in @history { in_order(earlier.tree) == in_order(@exercise.broken) }
+
+pub fn Attempt.new(take exercise: Exercise) -> Attempt {
+  Attempt { position: Position { tree: exercise.broken, cursor: [] }, exercise }
+}
+
+// The subtree under the cursor.
+pub fn Position.selected(self) -> Tree { @tree.at(@cursor) }
+
+pub fn Attempt.is_solved(self) -> Bool {
+  // Only the tree counts, and not how it was reached.
+  claim result == is_avl(@position.tree)
+
+  @position.tree.is_balanced()
+}
+
+pub fn Attempt.walk_up(edit self) { _ = @position.cursor.pop() else fail Refusal.at_root }
+
+pub fn Attempt.walk_down(edit self, side: Side) {
+  if @position.selected().child(side) is :empty { fail Refusal.no_child(side) }
+  @position.cursor.push(side)
+}
+
+// Goes to the left child if they're equally tall.
+pub fn Attempt.walk_to_taller_child(edit self) {
+  selected = @position.selected()
+  if selected.height() == 1 { fail Refusal.at_leaf }
+  @walk_down(if selected.lean(:left) >= 0 { :left } else { :right })
+}
+
+// The cursor stays in its place, on the node that was lifted, so that the parent is one step up.
+pub fn Attempt.rotate(edit self, direction: Side) {
+  // Until the tree is balanced, every legal rotation is allowed, and is the one that was asked for.
+  spec asked_for = rotation(old @position.tree, old @position.cursor, direction)
+  claim succeeds == (not is_avl(old @position.tree) and asked_for is not none)
+  claim if succeeds {
+    @position.tree == asked_for and @history == old @history + [old @position]
+  }
+
+  claim if fails { self == old self }
+
+  if @is_solved() { fail Refusal.already_balanced }
+  after = (copy @position.tree).rotated(@position.cursor, direction)
+    else fail Refusal.nothing_to_lift(direction)
+  @history.push(@position)
+  @position.tree = after
+  @rotations += 1
+  @shows_hint = false
+}
+
+pub fn Attempt.undo(edit self) {
+  claim succeeds == (old @history.size > 0)
+  claim if succeeds { old @history == @history + [@position] }
+
+  @position = @history.pop() else fail Refusal.nothing_to_undo
+  @shows_hint = false
+}
+
+pub fn Attempt.ask_for_hint(edit self) {
+  claim succeeds == not is_avl(old @position.tree)
+  claim @position == old @position
+  claim if succeeds { @shows_hint }
+
+  if @is_solved() { fail Refusal.already_balanced }
+  @has_had_hint = true
+  @shows_hint = true
+}
+
+// The hint that was asked for. It stays while the student walks, until the tree changes.
+pub fn Attempt.hint(self) -> Hint? {
+  claim (result is not none) == (@shows_hint and not is_avl(@position.tree))
+  claim if result is some(hint) {
+    rotation(@position.tree, hint.move.route, hint.move.direction) is not none
+  }
+
+  if @shows_hint { hint_for(@position.tree) } else { none }
+}
+
+// How the exercise would count if it ended now.
+pub fn Attempt.outcome(self) -> Outcome {
+  if not @is_solved() { return :skipped }
+  if @has_had_hint { return :hinted }
+  if @rotations > @exercise.par { :roundabout } else { :clean }
+}
