@@ -1,0 +1,71 @@
+// Paints a tree whose nodes have been placed.
+import extra/tui { Frame, Style }
+import ./layout { Spot }
+
+// The values that stand out, apart from the red ones.
+pub data Marks { selected: Int? = none, hinted: Int? = none }
+
+const branch_style = Style { dim: true }
+const height_style = Style { color: :cyan }
+const red_style = Style { color: :numbered(231), background: :red, bold: true }
+pub const alarm_style = Style { color: :red, bold: true }
+pub const hint_style = Style { color: :yellow, bold: true }
+
+// Each mark has a shape as well as a color, so that it shows on a terminal with no colors.
+pub fn draw_tree(edit frame: Frame, spots: [Spot], marks: Marks) {
+  for spot in spots {
+    parent = spots.first_where(other => other.value == spot.parent) else continue
+    draw_branch(edit frame, parent, spot)
+  }
+
+  for spot in spots { draw_height(edit frame, spot) }
+  for spot in spots { draw_node(edit frame, spot, marks) }
+}
+
+fn draw_branch(edit frame: Frame, parent: Spot, child: Spot) {
+  fork = parent.row + 1
+  for column in min(parent.column, child.column)..max(parent.column, child.column) {
+    frame.put(column, fork, "─", branch_style)
+  }
+
+  frame.put(child.column, fork, if child.column < parent.column { "╭" } else { "╮" }, branch_style)
+  for row in fork + 1..child.row { frame.put(child.column, row, "│", branch_style) }
+}
+
+fn draw_height(edit frame: Frame, spot: Spot) {
+  digits = "{spot.height}"
+  style = if spot.is_red { alarm_style } else { height_style }
+  frame.put(spot.column + 1 - digits.size, spot.row + 1, digits, style)
+  if spot.is_red { frame.put(spot.column + 1, spot.row + 1, "!", style) }
+}
+
+fn draw_node(edit frame: Frame, spot: Spot, marks: Marks) {
+  is_selected = spot.value == marks.selected
+  label = if is_selected { "[{spot.value}]" } else { "({spot.value})" }
+  style = if spot.is_red { red_style } else { Style { bold: is_selected } }
+  frame.put(spot.column - 2, spot.row, label, Style { ..style, reverse: is_selected })
+  if spot.value == marks.hinted { frame.put(spot.column, spot.row - 1, "▼", hint_style) }
+}
+
+// Says how many nodes are off each edge of a frame of this size, as in "↓ 5 more (2 red)".
+pub fn describe_hidden(spots: [Spot], columns: Int, rows: Int) -> Text {
+  var parts = List<Text>()
+  for arrow in ["↑", "↓", "←", "→"] {
+    hidden = spots.filter(spot => edge_passed(spot, columns, rows) == arrow)
+    reds = hidden.count(spot => spot.is_red)
+    if reds > 0 {
+      parts.push("{arrow} {hidden.size} more ({reds} red)")
+    } else if hidden.size > 0 {
+      parts.push("{arrow} {hidden.size} more")
+    }
+  }
+
+  parts.join("   ")
+}
+
+fn edge_passed(spot: Spot, columns: Int, rows: Int) -> Str? {
+  if spot.row < 0 { return "↑" }
+  if spot.row >= rows { return "↓" }
+  if spot.column < 1 { return "←" }
+  if spot.column >= columns { "→" } else { none }
+}

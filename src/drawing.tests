@@ -1,0 +1,71 @@
+import ./attempt { Position }
+import ./helpers { tree_of }
+import ./layout { Room, arrange }
+import ./tree { Side, Tree }
+
+fn paint(tree: Tree, cursor: [Side], columns: Int, rows: Int, hinted: Int? = none) -> Frame {
+  position = Position { tree, cursor }
+  var frame = Frame.new((columns, rows))
+  spots = arrange(position, Room { columns, rows, usual_height: 1 })
+  draw_tree(edit frame, spots, Marks { selected: position.selected().value(), hinted })
+  frame
+}
+
+// Two-digit values make trees of up to 32 nodes, in any shape.
+fn tangle(bytes: [u8]) -> Tree {
+  tree_of([50] + bytes.first_items(31).map(byte => 10 + Int(byte) % 90))
+}
+
+test "a tree shows its values, heights, red nodes, cursor and hint" {
+  frame = paint(tree_of([40, 20, 50, 10, 30, 25]), [:left], 19, 9, hinted: 30)
+  expect frame.text().lines().map(line => line.trim_end()) == [
+    "",
+    "            (40)",
+    "     ╭────────4!─╮",
+    "   [20]        (50)",
+    "  ╭──3─────▼     1",
+    "(10)     (30)",
+    "  1     ╭──2",
+    "      (25)",
+    "        1",
+  ]
+}
+
+// The depth of the deepest node, found without asking the tree for its height.
+fn deepest(tree: Tree) -> Int { tree.routes().map(route => route.size + 1).max() else 0 }
+
+test "every node is drawn whole, and is red just if its sides differ by two" (bytes: List<u8>) {
+  tree = tangle(bytes)
+  frame = paint(tree, [], 66, 66)
+  var red_text = ""
+  for row in frame.runs() {
+    for run in row {
+      if run.style.background == :red { red_text.add(run.text) }
+    }
+  }
+
+  for route in tree.routes() {
+    :node(left, value, right) = tree.at(route) else panic("no node")
+    label = if route.is_empty() { "[{value}]" } else { "({value})" }
+    expect frame.text().contains(label)
+    expect red_text.contains(label) == ((deepest(left) - deepest(right)).abs() > 1)
+  }
+}
+
+test "the selected node is always in view" (bytes: List<u8>, choice: u8, columns: u8, rows: u8) {
+  tree = tangle(bytes)
+  routes = tree.routes()
+  cursor = routes[Int(choice) % routes.size]
+  value = tree.at(cursor).value() else panic("no node")
+  frame = paint(tree, cursor, 4 + Int(columns) % 90, 1 + Int(rows) % 30)
+  expect frame.text().contains("[{value}]")
+}
+
+test "a long chain scrolls, and says what's out of view" {
+  chain = tree_of(List.filled_by(32, at => 10 + at))
+  cursor = List.filled(15, Side.right)
+  expect paint(chain, cursor, 80, 16).text().contains("[25]")
+
+  spots = arrange(Position { tree: chain, cursor }, Room { columns: 80, rows: 16, usual_height: 7 })
+  expect describe_hidden(spots, 80, 16) == "↑ 11 more (11 red)   ↓ 13 more (11 red)"
+}
