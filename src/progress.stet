@@ -1,0 +1,91 @@
+// What the student has learned so far, and which case comes next.
+import random { Rng }
+import ./attempt { Outcome }
+import ./syllabus { Case, Lesson }
+
+// A case is learned once it has been solved this many times with no hint.
+pub const passes_to_learn = 2
+
+// A fumble takes two clean solves to work off. The limit keeps one case from crowding out the rest.
+const trouble_per_fumble = 2
+const max_trouble = 4
+
+type Passes = Int where 0 <= it <= passes_to_learn
+type Trouble = Int where 0 <= it <= max_trouble
+
+pub data Standing { passes: Passes = 0, trouble: Trouble = 0 }
+
+pub data Progress { cases: Map<Case, Standing> = Map() }
+
+pub fn Standing.is_learned(self) -> Bool { @passes == passes_to_learn }
+
+// How often a case comes around, compared with the others.
+pub fn Standing.weight(self) -> Int {
+  // Even a case that's mastered comes up for review.
+  claim result >= 1
+
+  if @trouble > 0 { return 6 + 3 * @trouble }
+  if @is_learned() { 1 } else { 6 }
+}
+
+fn Standing.after(self, outcome: Outcome) -> Standing {
+  is_unaided = outcome is :clean | :roundabout
+  Standing {
+    passes: if is_unaided { min(@passes + 1, passes_to_learn) } else { @passes },
+    trouble: if outcome is :clean {
+      max(@trouble - 1, 0)
+    } else {
+      min(@trouble + trouble_per_fumble, max_trouble)
+    },
+  }
+}
+
+pub fn Progress.standing(self, case: Case) -> Standing { @cases.get(case) else Standing {} }
+
+pub fn Progress.record(edit self, case: Case, outcome: Outcome) {
+  spec before = (old self).standing(case)
+
+  // A fumble makes its case weigh more, up to the limit, and more than any that isn't in trouble.
+  claim if outcome is not :clean {
+    (@standing(case).weight() > before.weight() or before.trouble == max_trouble)
+      and @standing(case).weight() >= before.weight()
+      and every untroubled: Standing {
+        if untroubled.trouble == 0 { @standing(case).weight() > untroubled.weight() }
+      }
+  }
+
+  claim if outcome is :clean { @standing(case).weight() <= before.weight() }
+  claim every other: Case {
+    if other != case { @standing(other) == (old self).standing(other) }
+  }
+
+  // No lesson is ever taken away.
+  claim every lesson: Lesson {
+    if (old self).is_open(lesson) { @is_open(lesson) }
+  }
+
+  @cases[case] = @standing(case).after(outcome)
+}
+
+// A lesson opens when every case of the earlier ones is learned.
+pub fn Progress.is_open(self, lesson: Lesson) -> Bool {
+  Case.all.all(case => Int(case.lesson) >= Int(lesson) or @standing(case).is_learned())
+}
+
+// The furthest lesson that's open.
+pub fn Progress.lesson(self) -> Lesson {
+  Lesson.all.last_where(lesson => @is_open(lesson)) else panic("the first lesson is always open")
+}
+
+pub fn Progress.weight(self, case: Case) -> Int {
+  if @is_open(case.lesson) { @standing(case).weight() } else { 0 }
+}
+
+pub fn Progress.total_weight(self) -> Int { Case.all.sum(case => @weight(case)) }
+
+// Draws one of the open lessons' cases, each in proportion to its weight.
+pub fn Progress.choose_case(self, edit rng: Rng) -> Case {
+  at = rng.weighted(Case.all.map(case => F64(@weight(case))))
+    else panic("the first lesson is always open")
+  Case.all[at]
+}
