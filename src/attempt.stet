@@ -14,6 +14,7 @@ pub type Refusal =
   | nothing_to_lift(direction: Side)
   | nothing_to_undo
   | already_balanced
+  | not_balanced
 
 // How an exercise ended.
 pub type Outcome =

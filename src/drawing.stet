@@ -3,7 +3,7 @@ import extra/tui { Frame, Style }
 import ./layout { Spot }
 
 // The values that stand out, apart from the red ones.
-pub data Marks { selected: Int? = none, hinted: Int? = none }
+pub data Marks { selected: Int? = none, hinted: Int? = none, leaving: Int? = none }
 
 const branch_style = Style { dim: true }
 const height_style = Style { color: :cyan }
@@ -23,7 +23,10 @@ pub fn draw_tree(edit frame: Frame, spots: [Spot], marks: Marks) {
 }
 
 fn draw_branch(edit frame: Frame, parent: Spot, child: Spot) {
+  // Partway through a slide, a child may not be below its parent yet.
   fork = parent.row + 1
+  if child.row <= fork { return }
+
   for column in min(parent.column, child.column)..max(parent.column, child.column) {
     frame.put(column, fork, "─", branch_style)
   }
@@ -42,7 +45,8 @@ fn draw_height(edit frame: Frame, spot: Spot) {
 fn draw_node(edit frame: Frame, spot: Spot, marks: Marks) {
   is_selected = spot.value == marks.selected
   label = if is_selected { "[{spot.value}]" } else { "({spot.value})" }
-  style = if spot.is_red { red_style } else { Style { bold: is_selected } }
+  var style = if spot.is_red { red_style } else { Style { bold: is_selected } }
+  if spot.value == marks.leaving { style = Style { color: :magenta, bold: true, strike: true } }
   frame.put(spot.column - 2, spot.row, label, Style { ..style, reverse: is_selected })
   if spot.value == marks.hinted { frame.put(spot.column, spot.row - 1, "▼", hint_style) }
 }

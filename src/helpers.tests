@@ -1,4 +1,8 @@
-// Trees for the tests of every module.
+// Trees and students for the tests of every module.
+import ./app { App }
+import ./hints { hint_for }
+import ./progress { Progress, Standing }
+import ./syllabus { Case }
 import ./tree { Tree }
 
 // Inserts the values in this order, without rebalancing.
@@ -29,4 +33,18 @@ pub fn every_tree(low: Int, high: Int) -> List<Tree> {
   }
 
   trees
+}
+
+// Makes the textbook's repair, without asking for a hint.
+pub fn solve(edit app: App) {
+  while hint_for(app.attempt.position.tree) is some(hint) {
+    while not app.attempt.position.cursor.is_empty() { app.run(:walk_up) }
+    for side in hint.move.route { app.run(:walk_down(side)) }
+    app.run(:rotate(hint.move.direction))
+  }
+}
+
+// The progress of a student who has learned every case.
+pub fn graduate() -> Progress {
+  Progress { cases: Map.of(Case.all, case => (case, Standing { passes: 2 })) }
 }

@@ -1,0 +1,36 @@
+import ./helpers { solve }
+import ./syllabus { Case }
+
+test "a repair is counted once, even if it's undone and made again" {
+  var app = App.new(Progress {}, 1)
+  case = app.attempt.exercise.case
+  solve(edit app)
+  app.run(:undo)
+  solve(edit app)
+  app.run(each(Command.next, Command.skip))
+  expect app.progress.standing(case) == progress.Standing { passes: 1, trouble: 0 }
+  expect app.verdict is none and not app.attempt.is_solved()
+}
+
+test "only a skip leaves an unsolved exercise, and it's a fumble" {
+  var app = App.new(Progress {}, 1)
+  exercise = app.attempt.exercise
+  app.run(:next)
+  expect app.refusal == :not_balanced and app.attempt.exercise == exercise
+  app.run(:skip)
+  expect app.refusal is none and app.attempt.exercise != exercise
+  expect app.progress.standing(exercise.case).trouble > 0
+}
+
+test "a student who makes no mistakes meets every lesson in order, and learns every case" {
+  var app = App.new(Progress {}, each(1, 2, 3)), opened = List<Lesson>()
+  for _ in 0..80 {
+    solve(edit app)
+    expect app.verdict?.outcome == :clean
+    if app.verdict?.opened is some(lesson) { opened.push(lesson) }
+    app.run(:next)
+  }
+
+  expect opened == Lesson.all[1..]
+  expect Case.all.all(case => app.progress.standing(case).is_learned())
+}

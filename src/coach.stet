@@ -1,0 +1,123 @@
+// What the program says to the student.
+import ./app { Verdict }
+import ./attempt { Attempt, Position, Refusal }
+import ./exercises { Exercise }
+import ./hints { Hint }
+import ./syllabus { Case, Lesson }
+import ./tree { Move, Side, Tree }
+
+pub table tip(lesson: Lesson) -> Str {
+  :singles       => "Walk to the lowest red node, and rotate it toward its shorter side."
+  :zigzags       => "Look at the lowest red node's taller child. If it leans the other way, rotate that child first."
+  :deletions     => "After a deletion, the red node's taller child may be level. Then one rotation is enough."
+  :cascades      => "A repair can make its subtree shorter, and turn a node above it red. Work from the bottom up."
+  :long_cascades => "One deletion can need repairs all the way to the root. Work from the bottom up."
+}
+
+fn value_of(node: Tree) -> Int { node.value() else panic("there's no node to talk about") }
+
+pub fn announce_change(exercise: Exercise) -> Text {
+  match exercise.change {
+    :insert(value) => "Inserting {value}…"
+    :delete(value) => "Deleting {value}…"
+  }
+}
+
+pub fn describe_change(exercise: Exercise) -> Text {
+  match exercise.change {
+    :insert(value) => "Inserted {value}."
+    :delete(value) => if successor_of(value, exercise.before) is some(successor) {
+      "Deleted {value}, and {successor} took its place."
+    } else {
+      "Deleted {value}."
+    }
+  }
+}
+
+// The value that replaces this one when it's deleted, if its node has two children.
+fn successor_of(target: Int, tree: Tree) -> Int? {
+  :node(left, value, right) = tree else return none
+  if target != value {
+    return successor_of(target, if target < value { left } else { right })
+  }
+
+  if left is :empty { none } else { right.values().first() }
+}
+
+pub fn describe_node(node: Tree) -> Text {
+  (left, right) = (node.child(:left).height(), node.child(:right).height())
+  "On {value_of(node)}: left height {left}, right height {right}"
+}
+
+pub fn describe_refusal(refusal: Refusal, selected: Tree) -> Text {
+  value = value_of(selected)
+  match refusal {
+    :at_root => "{value} is the root."
+    :at_leaf => "{value} has no children."
+    :no_child(side) => "{value} has no {side.name} child."
+    :nothing_to_lift(direction) =>
+      "Rotating {direction.name} lifts the {direction.opposite().name} child, and {value} has none."
+    :nothing_to_undo => "There's no rotation to undo."
+    :already_balanced => "It's balanced already. Press Enter, or u to try another way."
+    :not_balanced => "It isn't balanced yet. Press h for a hint, or s to skip it."
+  }
+}
+
+pub fn instruct(hint: Hint, position: Position) -> Text {
+  target = value_of(position.tree.at(hint.move.route))
+  keys = keys_for(hint.move, position.cursor)
+  "Hint: rotate {hint.move.direction.name} at {target}. Press {keys}"
+}
+
+// The keys that make a move from where the cursor is, as in "↑×3 ← r".
+fn keys_for(move: Move, cursor: [Side]) -> Text {
+  var shared = 0
+  while shared < cursor.size and move.route.get(shared) == cursor[shared] { shared += 1 }
+
+  var keys: List<Str> = List.filled(cursor.size - shared, "↑")
+  for side in move.route[shared..] {
+    keys.push(if side is :left { "←" } else { "→" })
+  }
+
+  keys.push(if move.direction is :left { "l" } else { "r" })
+
+  var words = List<Text>()
+  for run in keys.chunks_by(key => key) {
+    words.push(if run.size > 2 { "{run[0]}×{run.size}" } else { run.join(" ") })
+  }
+
+  words.join(" ")
+}
+
+pub fn explain(hint: Hint, tree: Tree) -> Text {
+  (red, side) = (tree.at(hint.red_route()), hint.heavy_side())
+  (parent, child) = (value_of(red), value_of(red.child(side)))
+  reason = match hint.reason {
+    :straight => "leans {side.name} too, so lift {child} above {parent}."
+    :level => "is level, so lift {child} above {parent}."
+    :zigzag => "leans {side.opposite().name}, which makes a zigzag. Straighten that first."
+    :half_turned =>
+      "is red too, as it can be halfway through a zigzag. Lift {child} above {parent}."
+  }
+
+  "{parent} is {red.lean(side)} taller on the {side.name}. Its child {child} {reason}"
+}
+
+pub fn sum_up(attempt: Attempt) -> Text {
+  par = attempt.exercise.par
+  comparison = if attempt.rotations == par {
+    "as the textbook does"
+  } else {
+    "and the textbook takes {par}"
+  }
+
+  rotations = attempt.rotations.with_noun("rotation", "rotations")
+  "You took {rotations}, {comparison}. Press Enter to go on."
+}
+
+pub fn look_ahead(verdict: Verdict, case: Case) -> Text {
+  var text = "That was a {case.title}."
+  if verdict.outcome is not :clean { text.add(" You'll see more of those.") }
+  if verdict.opened is some(lesson) { text.add(" A new lesson is open: {lesson.title}!") }
+  text
+}

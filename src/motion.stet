@@ -1,0 +1,53 @@
+// How the tree moves between one position and the next. It only affects what's drawn, so a key
+// never has to wait for it.
+import ./attempt { Position }
+import ./exercises { Exercise }
+import ./layout { Room, Spot, arrange }
+
+const announcement_time = 1s
+const slide_time = 400ms
+
+// Times are measured from the start of the program.
+pub type Motion =
+  | still
+  // A new exercise's tree is shown as it was before the insertion or deletion.
+  | announcing(since: Duration)
+  | sliding(from: Position, since: Duration)
+
+pub fn before_change(exercise: Exercise) -> Position {
+  Position { tree: exercise.before, cursor: [] }
+}
+
+pub fn Motion.advance(edit self, exercise: Exercise, now: Duration) {
+  match self {
+    :announcing(since) => if now - since >= announcement_time { @end_announcement(exercise, now) }
+    :sliding(_, since) => if now - since >= slide_time { self = :still }
+    :still => {}
+  }
+}
+
+pub fn Motion.end_announcement(edit self, exercise: Exercise, now: Duration) {
+  if self is :announcing(_) { self = :sliding(before_change(exercise), now) }
+}
+
+// Where the nodes are, this long into a slide.
+pub fn slide(from: Position, to: Position, room: Room, elapsed: Duration) -> List<Spot> {
+  time = min(elapsed.float_seconds() / slide_time.float_seconds(), 1.0)
+  eased = time * time * (3.0 - 2.0 * time)
+  starts = arrange(from, room)
+  arrange(to, room).map(end => {
+    // A new leaf grows out of its parent.
+    start = starts.first_where(spot => spot.value == end.value)
+      else starts.first_where(spot => spot.value == end.parent)
+      else panic("a node came from nowhere")
+    Spot {
+      ..end,
+      column: between(start.column, end.column, eased),
+      row: between(start.row, end.row, eased),
+    }
+  })
+}
+
+fn between(start: Int, end: Int, fraction: F64) -> Int {
+  start + ((F64(end - start) * fraction).round().to_int() else panic("the distance isn't finite"))
+}

@@ -1,0 +1,20 @@
+import random
+import ./exercises { generate }
+import ./helpers { tree_of }
+import ./syllabus { Case }
+
+const room = Room { columns: 40, rows: 11, usual_height: 3 }
+
+test "a rotation slides each node from its old row to its new one" {
+  from = Position { tree: tree_of([30, 20, 10]), cursor: [] }
+  to = Position { tree: tree_of([20, 10, 30]), cursor: [] }
+  rows = [0ms, 200ms, 400ms].map(time => slide(from, to, room, time).map(spot => spot.row))
+  expect rows == [[9, 5, 1], [7, 3, 3], [5, 1, 5]]
+}
+
+test "an insertion or a deletion ends with every node in its place" (case: Case, seed: u64) {
+  var rng = random.new(seed)
+  exercise = generate(case, edit rng)
+  to = Position { tree: exercise.broken, cursor: [] }
+  expect slide(before_change(exercise), to, room, each(400ms, 1h)) == arrange(to, room)
+}
