@@ -2,7 +2,7 @@
 import random { Rng }
 import ./attempt { Attempt, Outcome, Refusal }
 import ./exercises
-import ./progress { Progress }
+import ./progress { Finished, Progress }
 import ./syllabus { Lesson }
 import ./tree { Side }
 
@@ -26,6 +26,8 @@ pub type App {
   pub readonly verdict: Verdict? = none,
   // Why the last command did nothing.
   pub readonly refusal: Refusal? = none,
+  // These are in `progress`, but not yet on the disk.
+  pub readonly unsaved: List<Finished> = [],
   rng: Rng,
 }
 
@@ -44,6 +46,12 @@ pub fn App.run(edit self, command: Command) {
   @refusal = none
   @carry_out(command) catch refusal { @refusal = refusal }
   if @attempt.is_solved() { @count_exercise() }
+}
+
+// Takes the progress that was saved, which may include another window's.
+pub fn App.mark_saved(edit self, take saved: Progress) {
+  @progress = saved
+  @unsaved.clear()
 }
 
 fn App.carry_out(edit self, command: Command) {
@@ -69,6 +77,7 @@ fn App.count_exercise(edit self) {
   if @verdict is not none { return }
   (outcome, lesson_before) = (@attempt.outcome(), @progress.lesson())
   @progress.record(@attempt.exercise.case, outcome)
+  @unsaved.push(Finished { case: @attempt.exercise.case, outcome })
   lesson = @progress.lesson()
   @verdict = Verdict { outcome, opened: if lesson != lesson_before { lesson } else { none } }
 }

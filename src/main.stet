@@ -7,24 +7,45 @@ import screen_io { ScreenIo }
 import terminal
 import extra/term_ui as ui
 import ./app { App }
-import ./progress { Progress }
+import ./storage
 import ./view { Screen }
 
 // Practice rebalancing AVL trees by hand.
 data Options {
-  seed: u64?,  // draw the same exercises as another run with this seed and progress
+  progress: cli.File?,  // keep progress in FILE, in place of the usual one
+  seed: u64?,           // draw the same exercises as another run with this seed and progress
 }
 
-Options is cli.Cli { seed as "--seed N" }
+Options is cli.Cli { progress as "--progress FILE", seed as "--seed N" }
 
 // How long the program has to finish after a signal such as SIGTERM.
 const time_to_stop = 5s
 
+const save_delay = 50ms
+const retry_delay = 5s
+
+type Failure { message: LogLine }
+
+fn save(path: Path, edit app: App) {
+  if app.unsaved.is_empty() { return }
+  app.mark_saved(storage.save(path, app.progress, app.unsaved))
+}
+
+// Practice goes on after a failure, and the save is tried again.
+fn autosave(path: Path, edit state: Screen) {
+  delay = if state.save_error is none { save_delay } else { retry_delay }
+  if not state.app.unsaved.is_empty() and ui.every("save after {delay}", delay) {
+    state.save_error = none
+    save(path, edit state.app) catch e { state.save_error = "{e}" }
+  }
+}
+
 // Takes over the terminal, runs the view until it ends, and then puts the terminal back.
-fn run_on_screen(edit state: Screen) -> ui.Ending {
+fn run_on_screen(path: Path, edit state: Screen) -> ui.Ending {
   (ending, received) = terminal.full_screen(time_to_stop, screen => with ScreenIo = screen.io() {
     ui.run(edit state, (edit draft, edit provider) => with ui.View = edit provider {
       view.show(edit draft)
+      autosave(path, edit draft)
     })
   })
 
@@ -33,14 +54,32 @@ fn run_on_screen(edit state: Screen) -> ui.Ending {
   ending
 }
 
-fn main() -> u8 {
-  options = cli.read<Options>("rotations") catch e { return cli.report(e) }
-  seed = options.seed else Random.bytes(8).load_le64(0)
-  var state = Screen { app: App.new(Progress {}, seed) }
-  ending = run_on_screen(edit state) catch e {
-    return io.report(1, "rotations: can't use the terminal: {e}")
+fn practice(options: Options) -> ui.Ending {
+  path = progress_path(options) catch e {
+    fail Failure { message: "can't find a place to keep progress: {e}" }
   }
 
+  progress = storage.load(path) catch e {
+    fail Failure { message: "can't read the progress in {path.display()}: {e}" }
+  }
+
+  seed = options.seed else Random.bytes(8).load_le64(0)
+  var state = Screen { app: App.new(progress, seed) }
+  ending = run_on_screen(path, edit state) catch e {
+    fail Failure { message: "can't use the terminal: {e}" }
+  }
+
+  save(path, edit state.app) catch e { fail Failure { message: "can't save progress: {e}" } }
+  ending
+}
+
+fn progress_path(options: Options) -> Path {
+  if options.progress is some(file) { file.path() } else { storage.default_path() }
+}
+
+fn main() -> u8 {
+  options = cli.read<Options>("rotations") catch e { return cli.report(e) }
+  ending = practice(options) catch failure { return io.report(1, "rotations: {failure.message}") }
   match ending {
     :quit => 0
     :interrupted => 130  // as a shell reports Ctrl-C

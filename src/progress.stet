@@ -1,4 +1,5 @@
 // What the student has learned so far, and which case comes next.
+import json { Json }
 import random { Rng }
 import ./attempt { Outcome }
 import ./syllabus { Case, Lesson }
@@ -16,6 +17,10 @@ type Trouble = Int where 0 <= it <= max_trouble
 pub data Standing { passes: Passes = 0, trouble: Trouble = 0 }
 
 pub data Progress { cases: Map<Case, Standing> = Map() }
+
+pub Progress is Json { is_saved = true }
+
+pub data Finished { case: Case, outcome: Outcome }
 
 pub fn Standing.is_learned(self) -> Bool { @passes == passes_to_learn }
 
@@ -65,6 +70,12 @@ pub fn Progress.record(edit self, case: Case, outcome: Outcome) {
   }
 
   @cases[case] = @standing(case).after(outcome)
+}
+
+pub fn Progress.after(self, exercises: [Finished]) -> Progress {
+  var progress = self
+  for finished in exercises { progress.record(finished.case, finished.outcome) }
+  progress
 }
 
 // A lesson opens when every case of the earlier ones is learned.

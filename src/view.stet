@@ -32,7 +32,7 @@ const commands: List<(Key, Command)> = [
   (:char(' '), :next),
 ]
 
-pub data Screen { app: App, motion: Motion = :announcing(0s) }
+pub data Screen { app: App, motion: Motion = :announcing(0s), save_error: Text? = none }
 
 // This runs again after every key or timer, so change the state only inside a handler.
 pub fn show(edit screen: Screen) {
@@ -50,6 +50,10 @@ pub fn show(edit screen: Screen) {
   is_announcing = screen.motion is :announcing(_)
   ui.with_size((columns, rows) => {
     lesson_line(app.progress)
+    if screen.save_error is some(reason) {
+      ui.label("Progress isn't saved: {reason}", style: alarm_style)
+    }
+
     if is_announcing {
       ui.label(coach.announce_change(app.attempt.exercise), style: bold)
     } else {

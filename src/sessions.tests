@@ -1,0 +1,130 @@
+// Whole sessions of the real program, on a simulated machine with a disk and terminals.
+import json
+import tasks
+import extra/tui
+import server/scenarios {
+  HostProcess, becomes_true, main_host, read_file, start_command, write_file,
+}
+import ./main
+import ./progress { Progress }
+
+const file = "/home/ann/.local/state/rotations/progress.json"
+
+// This repairs the first exercise of seed 3, which is a right-right insertion.
+const repair = "\x1b[C\x1b[Cl"
+
+fn on_a_machine(scene: fn()) {
+  scenarios.run(main.main, autostart: false, settings: ["HOME=/home/ann"], scene)
+}
+
+fn screen(window: HostProcess) -> Text {
+  var pane = tui.Pane.new(80, 24, 0)
+  _ = pane.push(window.terminal_output().bytes)
+  pane.frame(0).text()
+}
+
+fn wait_for(window: HostProcess, text: Str) {
+  expect becomes_true(10s, () => screen(window).contains(text))
+}
+
+fn open_window(arguments: Str = "--seed 3") -> HostProcess {
+  window = start_command(arguments, has_terminal: true)
+  wait_for(window, "Inserted")
+  window
+}
+
+fn quit(window: HostProcess) -> Int? {
+  window.type_text("q")
+  window.wait_for_exit(10s)
+}
+
+fn saved_passes(path: Str = file) -> Int {
+  contents = read_file(path) else return 0
+  json.decode_saved<Progress>(contents).standing(:right_right).passes
+}
+
+test "the next session carries on, however this one ended" with scenarios {
+  ending = each("q", "\x03", "kill")
+  on_a_machine(() => {
+    window = open_window()
+    window.type_text(repair)
+    if ending == "kill" {
+      _ = tasks.sleep(200ms)
+      window.signal(:kill)
+    } else {
+      window.type_text(ending)
+    }
+
+    _ = window.wait_for_exit(10s)
+    expect saved_passes() == 1
+    expect screen(open_window()).contains("●○○○")
+  })
+}
+
+test "two windows that finish at the same moment both count" with scenarios {
+  on_a_machine(() => {
+    windows = [open_window(), open_window()]
+    for window in windows { window.type_text(repair) }
+    expect becomes_true(10s, () => windows.any(window => screen(window).contains("●●○○")))
+    for window in windows { expect quit(window) == 0 }
+    expect saved_passes() == 2
+  })
+}
+
+test "--progress keeps it in another file" with scenarios {
+  on_a_machine(() => {
+    window = open_window("--seed 3 --progress mine.json")
+    window.type_text(repair)
+    expect quit(window) == 0 and saved_passes("mine.json") == 1 and read_file(file) is none
+  })
+}
+
+test "a file that can't be read is reported and left alone" with scenarios {
+  contents = each("shopping list", "", `{"cases":[["left_left",{"passes":9}]]}`, `{"newer":1}`)
+  on_a_machine(() => {
+    write_file(file, contents)
+    window = start_command("", has_terminal: true)
+    expect window.wait_for_exit(10s) == 1 and read_file(file) == contents
+    expect window.terminal_output().contains("can't read the progress")
+  })
+}
+
+test "a file that's spoiled during a session is left alone too" with scenarios {
+  on_a_machine(() => {
+    window = open_window()
+    write_file(file, "shopping list")
+    window.type_text(repair)
+    wait_for(window, "Progress isn't saved")
+    expect quit(window) == 1 and read_file(file) == "shopping list"
+  })
+}
+
+test "a full disk is shown, and the save is tried again" with scenarios {
+  on_a_machine(() => {
+    window = open_window()
+    main_host().edit_disk(disk => disk.free_bytes = 0)
+    window.type_text(repair)
+    wait_for(window, "Progress isn't saved")
+
+    main_host().edit_disk(disk => disk.free_bytes = 1_000_000)
+    expect becomes_true(10s, () => not screen(window).contains("Progress isn't saved"))
+    expect quit(window) == 0 and saved_passes() == 1
+  })
+}
+
+test "whatever fails during a save, what was saved before is still there" with scenarios {
+  on_a_machine(() => {
+    first = open_window()
+    first.type_text(repair)
+    expect quit(first) == 0
+
+    second = open_window()
+    simulate(() => {
+      second.type_text("s")
+      _ = tasks.sleep(1s)
+    })
+
+    second.signal(:kill)
+    expect saved_passes() == 1
+  })
+}

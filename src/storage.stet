@@ -1,0 +1,38 @@
+// Keeps the student's progress in a JSON file between sessions.
+import io
+import json
+import settings
+import ./progress { Finished, Progress }
+
+// The screen is frozen while a save waits for another window's.
+const longest_wait = 1s
+
+pub fn default_path() -> Path fails settings.Invalid | io.Error {
+  folder = settings.path("XDG_STATE_HOME/rotations")
+    else settings.path("HOME/.local/state/rotations")
+    else fail settings.invalid("HOME", "it isn't set")
+  io.make_private_folders(folder)
+  "{folder}/progress.json"
+}
+
+pub fn load(path: Path) -> Progress {
+  contents = io.read(path) catch io.Error { reason: :missing, .. } { return Progress {} }
+  json.decode_saved<Progress>(contents)
+}
+
+// Adds `unsaved` to what the file holds now, so that another window's work is kept, and returns the
+// sum. If there's no file, it saves `current`, which includes `unsaved` already.
+pub fn save(path: Path, current: Progress, unsaved: [Finished]) -> Progress {
+  var merged = current
+  io.update(path, wait: longest_wait, contents => {
+    merged = if contents is some(saved) {
+      json.decode_saved<Progress>(saved).after(unsaved)
+    } else {
+      current
+    }
+
+    json.encode(merged).into_bytes()
+  })
+
+  merged
+}
