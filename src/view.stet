@@ -6,6 +6,7 @@ import ./coach
 import ./drawing { Marks, alarm_style, hint_style }
 import ./layout { Room, Spot }
 import ./motion { Motion }
+import ./pages { Page, pips }
 import ./progress { Progress, passes_to_learn }
 import ./syllabus { Case, Lesson }
 
@@ -32,7 +33,12 @@ const commands: List<(Key, Command)> = [
   (:char(' '), :next),
 ]
 
-pub data Screen { app: App, motion: Motion = :announcing(0s), save_error: Text? = none }
+pub data Screen {
+  app: App,
+  motion: Motion = :announcing(0s),
+  page: Page? = none,
+  save_error: Text? = none,
+}
 
 // This runs again after every key or timer, so change the state only inside a handler.
 pub fn show(edit screen: Screen) {
@@ -40,6 +46,8 @@ pub fn show(edit screen: Screen) {
     if ui.is_pressed(key) { screen.run(command, ui.elapsed()) }
   }
 
+  if ui.is_pressed(:char('?')) { screen.page = :help }
+  if ui.is_pressed(:char('p')) { screen.page = :progress }
   if ui.is_pressed(:char('q')) { ui.quit() }
 
   if screen.motion is not :still and ui.every("frame", frame_time) {
@@ -69,6 +77,8 @@ pub fn show(edit screen: Screen) {
     ui.column(height: :fixed(advice_rows), () => advice(app))
     key_line(columns)
   })
+
+  if screen.page is some(page) and not pages.show(page, screen.app.progress) { screen.page = none }
 }
 
 fn Screen.run(edit self, command: Command, now: Duration) {
@@ -88,14 +98,9 @@ fn lesson_line(progress: Progress) {
   cases = Case.all.filter(case => case.lesson == lesson)
   passes = cases.sum(case => progress.standing(case).passes)
   title = "Lesson {Int(lesson) + 1} of {Lesson.all.size}: {lesson.title}"
-  ui.row(style: Style { reverse: true }, () => {
-    ui.label(" {title}  {pips(passes, cases.size * passes_to_learn)}", style: Style {
-      reverse: true,
-    })
-  })
+  learned = pips(passes, cases.size * passes_to_learn)
+  ui.row(style: Style { reverse: true }, () => ui.label(" {title}  {learned}"))
 }
-
-fn pips(done: Int, total: Int) -> Text { "●".repeat(done) + "○".repeat(total - done) }
 
 fn task_line(app: App) {
   reds = app.attempt.position.tree.red_count()
@@ -177,6 +182,6 @@ fn advice(app: App) {
 }
 
 fn key_line(columns: Int) {
-  keys = "←→↓↑ walk  l/r rotate left/right  u undo  h hint  s skip  q quit"
-  ui.label(if tui.display_width(keys) <= columns { keys } else { "q quit" }, style: muted)
+  keys = "←→↓↑ walk  l/r rotate  u undo  h hint  s skip  p progress  ? help  q quit"
+  ui.label(if tui.display_width(keys) <= columns { keys } else { "? help  q quit" }, style: muted)
 }

@@ -90,6 +90,22 @@ test "a rotation and its undo each pass through places in between, and then the 
   }
 }
 
+test "the help fits, and takes the keys until it's closed" {
+  var player = Player.new(Progress {}, 3)
+  before = player.press("")
+  help = player.press("?→→l")
+  expect help.contains("show your progress") and help.contains("Esc closes this.")
+  expect player.press("\x1b") == before
+}
+
+test "the progress page shows that a skipped case is now likelier" {
+  var player = Player.new(Progress {}, 3)
+  expect player.press("p").contains("right-right insertion     ○○        50%")
+  report = player.press("psp")
+  expect report.contains("right-right insertion     ○○        67%  needs practice")
+  expect report.contains("left-right zigzag         ○○       not open yet")
+}
+
 table Keystroke | key: Str {
   up            | "↑"
   down          | "↓"
@@ -125,5 +141,5 @@ test "every new exercise fits on 80 by 24" (seed: u64) {
 
 test "a screen of any size can be drawn" (seed: u64, columns: u8, rows: u8) {
   var player = Player.new(graduate(), seed, (Int(columns) % 100, Int(rows) % 30))
-  _ = player.press("↓rh")
+  for keys in ["↓rh", "?", "?p"] { expect player.press(keys).lines().size <= Int(rows) % 30 }
 }
