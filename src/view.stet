@@ -14,7 +14,7 @@ const bold = Style { bold: true }
 const muted = Style { dim: true }
 const success_style = Style { color: :green, bold: true }
 
-// The longest advice takes three rows of 80 columns.
+// Advice is two paragraphs, which take three rows of 80 columns.
 const advice_cells = 240
 
 const frame_time = 25ms
@@ -73,7 +73,7 @@ pub fn show(edit screen: Screen) {
     if is_announcing { ui.label("") } else { cursor_line(app) }
 
     // A fixed height keeps the tree still while the advice changes.
-    advice_rows = min(advice_cells.ceil_div(max(columns, 1)), rows / 4)
+    advice_rows = min(max(advice_cells.ceil_div(max(columns, 1)), 2), rows / 4)
     ui.column(height: :fixed(advice_rows), () => advice(app))
     key_line(columns)
   })

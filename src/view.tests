@@ -143,3 +143,18 @@ test "a screen of any size can be drawn" (seed: u64, columns: u8, rows: u8) {
   var player = Player.new(graduate(), seed, (Int(columns) % 100, Int(rows) % 30))
   for keys in ["↓rh", "?", "?p"] { expect player.press(keys).lines().size <= Int(rows) % 30 }
 }
+
+test "a hint and its reason both show on a very wide screen" {
+  var player = Player.new(Progress {}, 3, (300, 50))
+  screen = player.press("h")
+  expect screen.contains("Hint: rotate left at 62") and screen.contains("so lift 63 above 62.")
+}
+
+test "the cursor stays in view on a small screen" (seed: u64, keystrokes: List<Keystroke>) {
+  var player = Player.new(graduate(), seed, (20, 8))
+  for stroke in keystrokes.first_items(30) {
+    screen = player.press(stroke.key)
+    value = player.screen.app.attempt.position.selected().value() else panic("no node")
+    expect screen.contains("[{value}]")
+  }
+}
