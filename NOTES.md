@@ -11,3 +11,16 @@
 5. A case that I fumble comes around more often, and a lesson that I've opened stays open.
 6. I can always see the node that I'm on, however lopsided the tree is.
 7. My saved progress isn't lost to a crash, a second window or a file that the program can't read.
+
+## Other rules that a student would notice
+- A new exercise shows the balanced tree for a second before the change. A key ends that pause, and acts on the changed tree.
+- After a rotation the cursor keeps its place, so it's on the node that was lifted. Undo puts it back where the rotation was made.
+- A balanced tree can't be rotated further. The student may undo and try another way, but only the first result counts.
+- Quitting partway through an exercise counts as nothing, and the next session starts with a new one.
+- Hints work from the bottom up, as the textbook does, and aren't always the shortest way out of a tangle.
+- Deleting a node with two children moves its successor up.
+- An exercise for which the textbook takes several rotations can never be solved in one.
+- A mastered case has a weight of 1, one that's being learned 6, and a fumbled one 9 to 18. A fumble takes two clean solves to work off, and no run of fumbles takes more than four.
+- If the progress file can't be read, the program says so and exits with 1, leaving the file alone.
+- If a save fails, the screen says so, practice goes on, and it's tried again every 5 seconds and on quitting, when a failure exits with 1. If the disk reports a failure for a save that did happen, that exercise is counted twice.
+- The cursor is in view, once a slide has ended, in any window of at least 20 columns by 8 rows.
