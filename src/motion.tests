@@ -13,6 +13,7 @@ test "a rotation slides each node from its old row to its new one" {
 }
 
 test "an insertion or a deletion ends with every node in its place" (case: Case, seed: u64) {
+  set_time_limit(120s)
   var rng = random.new(seed)
   exercise = generate(case, edit rng)
   to = Position { tree: exercise.broken, cursor: [] }

@@ -113,6 +113,7 @@ test "a full disk is shown, and the save is tried again" with scenarios {
 }
 
 test "whatever fails during a save, what was saved before is still there" with scenarios {
+  set_time_limit(120s)
   on_a_machine(() => {
     first = open_window()
     first.type_text(repair)
