@@ -22,5 +22,5 @@
 - An exercise for which the textbook takes several rotations can never be solved in one.
 - A mastered case has a weight of 1, one that's being learned 6, and a fumbled one 9 to 18. A fumble takes two clean solves to work off, and no run of fumbles takes more than four.
 - If the progress file can't be read, the program says so and exits with 1, leaving the file alone.
-- If a save fails, the screen says so, practice goes on, and it's tried again every 5 seconds and on quitting, when a failure exits with 1. If the disk reports a failure for a save that did happen, that exercise is counted twice.
+- If a save fails, the screen says so, practice goes on, and it's tried again every 5 seconds and on quitting, when a failure exits with 1. The exercise counts once, even if the disk reported a failure for a save that did happen. For that, the file keeps an id and a count for each session that finished an exercise, in about 45 bytes.
 - The cursor is in view, once a slide has ended, in any window of at least 20 columns by 8 rows.

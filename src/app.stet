@@ -1,5 +1,6 @@
 // A practice session: one exercise after another, each counted once toward the student's progress.
 import random { Rng }
+import uuid { Uuid }
 import ./attempt { Attempt, Outcome, Refusal }
 import ./exercises
 import ./progress { Finished, Progress }
@@ -26,15 +27,17 @@ pub type App {
   pub readonly verdict: Verdict? = none,
   // Why the last command did nothing.
   pub readonly refusal: Refusal? = none,
-  // These are in `progress`, but not yet on the disk.
+  // These are in `progress`, but not yet known to be on the disk.
   pub readonly unsaved: List<Finished> = [],
+  // No other session has this id, even one with the same seed.
+  pub readonly session: Uuid,
   rng: Rng,
 }
 
-pub fn App.new(take progress: Progress, seed: u64) -> App {
+pub fn App.new(take progress: Progress, seed: u64, session: Uuid) -> App {
   var rng = random.new(seed)
   attempt = draw_exercise(progress, edit rng)
-  App { progress, attempt, rng }
+  App { progress, attempt, session, rng }
 }
 
 fn draw_exercise(progress: Progress, edit rng: Rng) -> Attempt {
@@ -76,8 +79,10 @@ fn App.move_on(edit self) {
 fn App.count_exercise(edit self) {
   if @verdict is not none { return }
   (outcome, lesson_before) = (@attempt.outcome(), @progress.lesson())
-  @progress.record(@attempt.exercise.case, outcome)
-  @unsaved.push(Finished { case: @attempt.exercise.case, outcome })
+  number = @progress.last_number(@session) + 1
+  finished = Finished { session: @session, number, case: @attempt.exercise.case, outcome }
+  @progress.count(finished)
+  @unsaved.push(finished)
   lesson = @progress.lesson()
   @verdict = Verdict { outcome, opened: if lesson != lesson_before { lesson } else { none } }
 }

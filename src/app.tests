@@ -2,7 +2,7 @@ import ./helpers { solve }
 import ./syllabus { Case }
 
 test "a repair is counted once, even if it's undone and made again" {
-  var app = App.new(Progress {}, 1)
+  var app = App.new(Progress {}, 1, uuid.nil)
   case = app.attempt.exercise.case
   solve(edit app)
   app.run(:undo)
@@ -13,7 +13,7 @@ test "a repair is counted once, even if it's undone and made again" {
 }
 
 test "only a skip leaves an unsolved exercise, and it's a fumble" {
-  var app = App.new(Progress {}, 1)
+  var app = App.new(Progress {}, 1, uuid.nil)
   exercise = app.attempt.exercise
   app.run(:next)
   expect app.refusal == :not_balanced and app.attempt.exercise == exercise
@@ -23,7 +23,7 @@ test "only a skip leaves an unsolved exercise, and it's a fumble" {
 }
 
 test "a student who makes no mistakes meets every lesson in order, and learns every case" {
-  var app = App.new(Progress {}, each(1, 2, 3)), opened = List<Lesson>()
+  var app = App.new(Progress {}, each(1, 2, 3), uuid.nil), opened = List<Lesson>()
   for _ in 0..80 {
     solve(edit app)
     expect app.verdict?.outcome == :clean

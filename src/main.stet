@@ -5,6 +5,7 @@ import cli
 import io
 import screen_io { ScreenIo }
 import terminal
+import uuid
 import extra/term_ui as ui
 import ./app { App }
 import ./storage
@@ -64,7 +65,7 @@ fn practice(options: Options) -> ui.Ending {
   }
 
   seed = options.seed else Random.bytes(8).load_le64(0)
-  var state = Screen { app: App.new(progress, seed) }
+  var state = Screen { app: App.new(progress, seed, uuid.v4(Random.bytes(16))) }
   ending = run_on_screen(path, edit state) catch e {
     fail Failure { message: "can't use the terminal: {e}" }
   }

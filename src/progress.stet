@@ -1,6 +1,7 @@
 // What the student has learned so far, and which case comes next.
 import json { Json }
 import random { Rng }
+import uuid { Uuid }
 import ./attempt { Outcome }
 import ./syllabus { Case, Lesson }
 
@@ -16,11 +17,17 @@ type Trouble = Int where 0 <= it <= max_trouble
 
 pub data Standing { passes: Passes = 0, trouble: Trouble = 0 }
 
-pub data Progress { cases: Map<Case, Standing> = Map() }
+pub data Progress {
+  cases: Map<Case, Standing> = Map(),
+  // The number of each session's last exercise that's in `cases`. A save that's reported as failed
+  // may have happened, and this is how its retry can tell.
+  last_counted: Map<Uuid, Size> = Map(),
+}
 
 pub Progress is Json { is_saved = true }
 
-pub data Finished { case: Case, outcome: Outcome }
+// Each session numbers its exercises from 1.
+pub data Finished { session: Uuid, number: Size, case: Case, outcome: Outcome }
 
 pub fn Standing.is_learned(self) -> Bool { @passes == passes_to_learn }
 
@@ -72,9 +79,22 @@ pub fn Progress.record(edit self, case: Case, outcome: Outcome) {
   @cases[case] = @standing(case).after(outcome)
 }
 
+pub fn Progress.last_number(self, session: Uuid) -> Size { @last_counted.get(session) else 0 }
+
+pub fn Progress.has_counted(self, finished: Finished) -> Bool {
+  finished.number <= @last_number(finished.session)
+}
+
+// Records an exercise, unless it has been recorded already.
+pub fn Progress.count(edit self, finished: Finished) {
+  if @has_counted(finished) { return }
+  @record(finished.case, finished.outcome)
+  @last_counted[finished.session] = finished.number
+}
+
 pub fn Progress.after(self, exercises: [Finished]) -> Progress {
   var progress = self
-  for finished in exercises { progress.record(finished.case, finished.outcome) }
+  for finished in exercises { progress.count(finished) }
   progress
 }
 

@@ -6,7 +6,7 @@ import server/scenarios {
   HostProcess, becomes_true, main_host, read_file, start_command, write_file,
 }
 import ./main
-import ./progress { Progress }
+import ./progress { Progress, Standing }
 
 const file = "/home/ann/.local/state/rotations/progress.json"
 
@@ -38,10 +38,12 @@ fn quit(window: HostProcess) -> Int? {
   window.wait_for_exit(10s)
 }
 
-fn saved_passes(path: Str = file) -> Int {
-  contents = read_file(path) else return 0
-  json.decode_saved<Progress>(contents).standing(:right_right).passes
+fn saved_progress(path: Str = file) -> Progress {
+  contents = read_file(path) else return Progress {}
+  json.decode_saved<Progress>(contents)
 }
+
+fn saved_passes(path: Str = file) -> Int { saved_progress(path).standing(:right_right).passes }
 
 test "the next session carries on, however this one ended" with scenarios {
   ending = each("q", "\x03", "kill")
@@ -127,5 +129,44 @@ test "whatever fails during a save, what was saved before is still there" with s
 
     second.signal(:kill)
     expect saved_passes() == 1
+  })
+}
+
+test "whichever step of a save fails, the exercise counts exactly once" with scenarios {
+  set_time_limit(120s)
+  steps_that_work = each(0..8)
+  on_a_machine(() => {
+    window = open_window()
+    main_host().edit_disk(disk => disk.failing_changes = [steps_that_work])
+    window.type_text(repair)
+    _ = tasks.sleep(1s)
+    expect quit(window) == 0 and saved_passes() == 1
+  })
+}
+
+test "a retry counts once, though another window has saved meanwhile" with scenarios {
+  set_time_limit(120s)
+  steps_that_work = each(0..8)
+  on_a_machine(() => {
+    (first, second) = (open_window(), open_window())
+    main_host().edit_disk(disk => disk.failing_changes = [steps_that_work])
+    first.type_text(repair)
+    _ = tasks.sleep(1s)
+    main_host().edit_disk(disk => disk.failing_changes = [])
+
+    // If the repair reaches the file after the skip, it works off some of the trouble.
+    trouble = if saved_passes() == 1 { 2 } else { 1 }
+    second.type_text("s")
+    expect quit(second) == 0 and quit(first) == 0
+    expect saved_progress().standing(:right_right) == Standing { passes: 1, trouble }
+  })
+}
+
+test "a file from before sessions had ids is carried on" with scenarios {
+  on_a_machine(() => {
+    write_file(file, `{"cases":[["right_right",{"passes":1,"trouble":0}]]}`)
+    window = open_window()
+    window.type_text(repair)
+    expect quit(window) == 0 and saved_passes() == 2
   })
 }

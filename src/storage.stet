@@ -21,7 +21,8 @@ pub fn load(path: Path) -> Progress {
 }
 
 // Adds `unsaved` to what the file holds now, so that another window's work is kept, and returns the
-// sum. If there's no file, it saves `current`, which includes `unsaved` already.
+// sum. If there's no file, it saves `current`, which includes `unsaved` already. It's safe to
+// call again after a failure, since an exercise that reached the file isn't added twice.
 pub fn save(path: Path, current: Progress, unsaved: [Finished]) -> Progress {
   var merged = current
   io.update(path, wait: longest_wait, contents => {

@@ -1,10 +1,14 @@
 // A Session runs the view with no terminal.
+import uuid
 import ./helpers { graduate }
 
 type Player { screen: Screen, session: ui.Session }
 
 fn Player.new(take progress: Progress, seed: u64, size: (Int, Int) = (80, 24)) -> Player {
-  Player { screen: Screen { app: App.new(progress, seed) }, session: ui.Session.new(size) }
+  Player {
+    screen: Screen { app: App.new(progress, seed, uuid.nil) },
+    session: ui.Session.new(size),
+  }
 }
 
 // Returns the text on the screen after this long.
