@@ -3,20 +3,30 @@
 import random { Rng }
 import ./hints { Hint, textbook_repair }
 import ./syllabus { Case, Lesson }
-import ./tree { Tree }
+import ./tree { Tree, in_order, is_ascending, is_avl, is_search_tree, levels }
 
 pub type Change = insert(Int) | delete(Int)
 
-pub data Exercise {
-  case: Case,
+pub type Exercise {
+  pub readonly case: Case,
   // The balanced tree that the change was made to.
-  before: Tree,
-  change: Change,
+  pub readonly before: Tree,
+  pub readonly change: Change,
   // The tree that the student has to repair.
-  broken: Tree,
+  pub readonly broken: Tree,
   // How many rotations the textbook takes.
-  par: Size,
+  pub readonly par: Size,
 }
+  claim is_search_tree(@before) and is_search_tree(@broken)
+  // No exercise is solved before it begins.
+  claim is_avl(@before) and not is_avl(@broken)
+  // The change adds or removes its own value, and no other.
+  claim every value: Int {
+    in_order(@broken).has(value) == match @change {
+      :insert(new) => in_order(@before).has(value) or value == new
+      :delete(gone) => in_order(@before).has(value) and value != gone
+    }
+  }
 
 // Values have two digits, so that all nodes are equally wide.
 const lowest_value = 10
@@ -33,8 +43,7 @@ table heights(lesson: Lesson) -> (Int, Int) {
 }
 
 pub fn generate(case: Case, edit rng: Rng) -> Exercise {
-  // No exercise is solved before it begins.
-  claim not tree.is_avl(result.broken)
+  claim result.case == case
 
   loop {
     (before, change) = propose(case.lesson, edit rng)
@@ -44,6 +53,8 @@ pub fn generate(case: Case, edit rng: Rng) -> Exercise {
 
 // Returns none if the change breaks nothing, or doesn't give a clear example of any case.
 pub fn exercise_from(before: Tree, change: Change) -> Exercise? {
+  proved require is_search_tree(before) and is_avl(before)
+
   broken = match change {
     :insert(value) => before.inserted(value)
     :delete(value) => before.deleted(value)
@@ -81,6 +92,8 @@ fn classify(change: Change, repair: [Hint]) -> Case? {
 }
 
 fn propose(lesson: Lesson, edit rng: Rng) -> (Tree, Change) {
+  claim is_search_tree(result.0) and is_avl(result.0)
+
   (least, greatest) = heights(lesson)
 
   // Only the sparsest trees of height 7 are narrow enough for 80 columns.
@@ -99,6 +112,8 @@ fn propose(lesson: Lesson, edit rng: Rng) -> (Tree, Change) {
 
 // Returns a balanced tree of this height, whose values are all 0.
 fn balanced_shape(height: Int, level_chance: F64, edit rng: Rng) -> Tree {
+  claim is_avl(result) and levels(result) == max(height, 0)
+
   if height <= 0 { return :empty }
   other_height = if rng.chance(level_chance) { height - 1 } else { height - 2 }
   tall = balanced_shape(height - 1, level_chance, edit rng)
@@ -108,6 +123,9 @@ fn balanced_shape(height: Int, level_chance: F64, edit rng: Rng) -> Tree {
 
 // Puts the values into the shape, from left to right.
 fn filled(shape: Tree, values: [Int]) -> Tree {
+  claim in_order(shape).size <= values.size and in_order(result) == values[..in_order(shape).size]
+  claim levels(result) == levels(shape) and is_avl(result) == is_avl(shape)
+
   :node(left, _, right) = shape else return :empty
   at = left.values().size
   :node(filled(left, values[..at]), values[at], filled(right, values[at + 1..]))

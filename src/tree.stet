@@ -1,4 +1,5 @@
 // Binary search trees, and rotating them. Heights aren't stored, so they can't be out of date.
+part proofs/tree
 
 pub type Tree = empty | node(left: Tree, value: Int, right: Tree)
 
@@ -18,6 +19,15 @@ pub spec fn in_order(tree: Tree) -> [Int] {
   :node(left, value, right) = tree else return []
   in_order(left) + [value] + in_order(right)
 }
+
+// Each value is less than all those after it, so none is repeated.
+pub spec fn is_ascending(values: [Int]) -> Bool {
+  every later in 0..values.size {
+    every earlier in 0..later { values[earlier] < values[later] }
+  }
+}
+
+pub spec fn is_search_tree(tree: Tree) -> Bool { is_ascending(in_order(tree)) }
 
 // The number of nodes on the longest way down.
 pub spec fn levels(tree: Tree) -> Int {
@@ -152,6 +162,11 @@ pub fn Tree.moves(self) -> List<Move> {
 
 // Adds a leaf, without rebalancing. A value that's already there changes nothing.
 pub fn Tree.inserted(self, new: Int) -> Tree {
+  claim if is_search_tree(self) { is_search_tree(result) }
+  claim every value: Int {
+    in_order(result).has(value) == (in_order(self).has(value) or value == new)
+  }
+
   match self {
     :empty => :node(:empty, new, :empty)
     :node(left, value, right) if new < value => :node(left.inserted(new), value, right)
@@ -162,6 +177,13 @@ pub fn Tree.inserted(self, new: Int) -> Tree {
 
 // Removes a value, without rebalancing. A node with two children is replaced by its successor.
 pub fn Tree.deleted(self, target: Int) -> Tree {
+  claim if is_search_tree(self) { is_search_tree(result) }
+  claim if is_search_tree(self) {
+    every value: Int {
+      in_order(result).has(value) == (in_order(self).has(value) and value != target)
+    }
+  }
+
   :node(left, value, right) = self else return :empty
   if target < value { return :node(left.deleted(target), value, right) }
   if target > value { return :node(left, value, right.deleted(target)) }
@@ -171,6 +193,8 @@ pub fn Tree.deleted(self, target: Int) -> Tree {
 }
 
 fn Tree.smallest(self) -> Int? {
+  claim result == in_order(self).first()
+
   :node(left, value, _) = self else return none
   left.smallest() else value
 }
