@@ -1,7 +1,10 @@
 // A student's work on one exercise: walking, rotating, undoing and asking for hints.
 import ./exercises { Exercise }
 import ./hints { Hint, hint_for }
-import ./tree { Side, Tree, in_order, is_avl, rotation }
+import ./tree {
+  Side, Tree, in_order, is_avl, is_search_tree, levels, lifts_a_child, on_the_way, one_step_down,
+  rotation, subtree,
+}
 
 // A tree, and the route to the node that the student is on.
 pub data Position { tree: Tree, cursor: List<Side> }
@@ -38,6 +41,23 @@ pub type Attempt {
   // Whatever the student does, the tree has the exercise's values, in the same order.
   claim in_order(@position.tree) == in_order(@exercise.broken)
   claim every earlier in @history { in_order(earlier.tree) == in_order(@exercise.broken) }
+  claim is_search_tree(@position.tree)
+  // The cursor is on a node, and so is every cursor that an undo could bring back.
+  claim is_on_a_node(@position) and every earlier in @history { is_on_a_node(earlier) }
+
+pub spec fn is_on_a_node(position: Position) -> Bool {
+  subtree(position.tree, position.cursor) is not :empty
+}
+
+// The tree has its shape, a hint stays, and nothing is added to what counts against the student.
+pub spec fn only_walked(after: Attempt, before: Attempt) -> Bool {
+  after.position.tree == before.position.tree
+    and after.history == before.history
+    and after.exercise == before.exercise
+    and after.rotations == before.rotations
+    and after.has_had_hint == before.has_had_hint
+    and after.shows_hint == before.shows_hint
+}
 
 pub fn Attempt.new(take exercise: Exercise) -> Attempt {
   Attempt { position: Position { tree: exercise.broken, cursor: [] }, exercise }
@@ -53,15 +73,41 @@ pub fn Attempt.is_solved(self) -> Bool {
   @position.tree.is_balanced()
 }
 
-pub fn Attempt.walk_up(edit self) { _ = @position.cursor.pop() else fail Refusal.at_root }
+pub fn Attempt.walk_up(edit self) {
+  spec route = old @position.cursor
+  claim only_walked(self, old self)
+  claim succeeds == (route.size > 0)
+  claim @position.cursor == if succeeds { route[..route.size - 1] } else { route }
+
+  proof on_the_way(@position.tree, route, max(route.size - 1, 0))
+  _ = @position.cursor.pop() else fail Refusal.at_root
+}
 
 pub fn Attempt.walk_down(edit self, side: Side) {
+  spec route = old @position.cursor
+  claim only_walked(self, old self)
+  claim succeeds == (subtree(@position.tree, route + [side]) is not :empty)
+  claim @position.cursor == if succeeds { route + [side] } else { route }
+
+  proof one_step_down(@position.tree, route, side)
   if @position.selected().child(side) is :empty { fail Refusal.no_child(side) }
   @position.cursor.push(side)
 }
 
 // Goes to the left child if they're equally tall.
 pub fn Attempt.walk_to_taller_child(edit self) {
+  spec route = old @position.cursor
+  spec left = levels(subtree(old @position.tree, route + [:left]))
+  spec right = levels(subtree(old @position.tree, route + [:right]))
+  claim only_walked(self, old self)
+  claim succeeds == (left + right > 0)
+  claim if fails { @position.cursor == route }
+  claim if succeeds {
+    @position.cursor == route + [if left >= right { :left } else { :right }]
+  }
+
+  proof one_step_down(@position.tree, route, :left)
+  proof one_step_down(@position.tree, route, :right)
   selected = @position.selected()
   if selected.height() == 1 { fail Refusal.at_leaf }
   @walk_down(if selected.lean(:left) >= 0 { :left } else { :right })
@@ -76,8 +122,10 @@ pub fn Attempt.rotate(edit self, direction: Side) {
     @position.tree == asked_for and @history == old @history + [old @position]
   }
 
+  claim @position.cursor == old @position.cursor
   claim if fails { self == old self }
 
+  proof lifts_a_child(@position.tree, @position.cursor, direction)
   if @is_solved() { fail Refusal.already_balanced }
   after = (copy @position.tree).rotated(@position.cursor, direction)
     else fail Refusal.nothing_to_lift(direction)
@@ -90,6 +138,7 @@ pub fn Attempt.rotate(edit self, direction: Side) {
 pub fn Attempt.undo(edit self) {
   claim succeeds == (old @history.size > 0)
   claim if succeeds { old @history == @history + [@position] }
+  claim if fails { self == old self }
 
   @position = @history.pop() else fail Refusal.nothing_to_undo
   @shows_hint = false

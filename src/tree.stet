@@ -43,6 +43,13 @@ pub spec fn is_avl(tree: Tree) -> Bool {
   -1 <= levels(left) - levels(right) <= 1 and is_avl(left) and is_avl(right)
 }
 
+// What's at the end of the route, which is empty if the route leaves the tree.
+pub spec fn subtree(tree: Tree, route: [Side]) -> Tree {
+  if route.size == 0 { return tree }
+  :node(left, _, right) = tree else return :empty
+  subtree(if route[0] is :left { left } else { right }, route[1..])
+}
+
 // The tree after a rotation at the end of the route, or none if no child is there to lift.
 pub spec fn rotation(tree: Tree, route: [Side], direction: Side) -> Tree? {
   :node(left, value, right) = tree else return none
@@ -71,6 +78,8 @@ pub fn Tree.child(self, side: Side) -> Tree {
 }
 
 pub fn Tree.at(self, route: [Side]) -> Tree {
+  claim result == subtree(self, route)
+
   [side, ..] = route else return self
   @child(side).at(route[1..])
 }
