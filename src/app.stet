@@ -1,11 +1,14 @@
 // A practice session: one exercise after another, each counted once toward the student's progress.
+part proofs/app
+
 import random { Rng }
 import uuid { Uuid }
-import ./attempt { Attempt, Outcome, Refusal }
+import ./attempt { Attempt, Outcome, Refusal, only_walked }
 import ./exercises
-import ./progress { Finished, Progress }
+import ./hints { followed, hint_for, textbook_repair }
+import ./progress { Finished, Progress, is_recorded }
 import ./syllabus { Lesson }
-import ./tree { Side }
+import ./tree { Move, Side, is_avl, lifts_a_child, on_the_way, rotation, subtree }
 
 pub type Command =
   | walk_up
@@ -16,6 +19,23 @@ pub type Command =
   | hint
   | skip
   | next
+
+// The commands that make a move from where the cursor is, by the shortest walk.
+pub fn commands_for(move: Move, cursor: [Side]) -> List<Command> {
+  shared = shared_steps(move.route, cursor)
+  var commands = List.filled(cursor.size - shared, Command.walk_up)
+  commands.append(move.route[shared..].map(side => Command.walk_down(side)))
+  commands.push(:rotate(move.direction))
+  commands
+}
+
+fn shared_steps(route: [Side], other: [Side]) -> Int {
+  claim 0 <= result <= min(route.size, other.size) and route[..result] == other[..result]
+
+  var shared = 0
+  while shared < other.size and route.get(shared) == other[shared] { shared += 1 }
+  shared
+}
 
 // How an exercise was counted, and the lesson that this opened, if any.
 pub data Verdict { outcome: Outcome, opened: Lesson? }
@@ -34,7 +54,12 @@ pub type App {
   rng: Rng,
 }
 
+spec fn is_untouched(attempt: Attempt) -> Bool { attempt == Attempt.new(attempt.exercise) }
+
 pub fn App.new(take progress: Progress, seed: u64, session: Uuid) -> App {
+  claim is_untouched(result.attempt) and result.verdict is none and result.unsaved.is_empty()
+  claim result.progress == progress
+
   var rng = random.new(seed)
   attempt = draw_exercise(progress, edit rng)
   App { progress, attempt, session, rng }
@@ -45,7 +70,79 @@ fn draw_exercise(progress: Progress, edit rng: Rng) -> Attempt {
   Attempt.new(exercises.generate(case, edit rng))
 }
 
+// The exercise that was under way is in the progress, and is waiting to be saved under a new
+// number.
+spec fn has_one_more(after: App, before: App, outcome: Outcome) -> Bool {
+  case = before.attempt.exercise.case
+  last = after.unsaved.last() else return false
+  is_recorded(after.progress, before.progress, case, outcome)
+    and after.unsaved == before.unsaved + [last]
+    and last == Finished { session: before.session, number: last.number, case, outcome }
+    and after.progress.has_counted(last)
+    and not before.progress.has_counted(last)
+}
+
 pub fn App.run(edit self, command: Command) {
+  spec before = old @attempt
+  spec was_counted = old @verdict is not none
+  spec moves_on = command is :skip or (command is :next and was_counted)
+
+  // Walking leaves the tree alone, and any legal rotation is made, until the tree is balanced.
+  claim if command is :walk_up | :walk_down(_) | :walk_to_taller_child {
+    only_walked(@attempt, before)
+  }
+
+  claim if command is :walk_up and before.position.cursor.last() is some(side) {
+    @attempt.position.cursor + [side] == before.position.cursor
+  }
+
+  claim if command is :walk_down(side)
+      and subtree(before.position.tree, before.position.cursor + [side]) is not :empty {
+    @attempt.position.cursor == before.position.cursor + [side]
+  }
+
+  claim if command is :rotate(direction) {
+    if not is_avl(before.position.tree)
+        and rotation(before.position.tree, before.position.cursor, direction) is some(after) {
+      @attempt.position.tree == after and @refusal is none
+    } else {
+      @attempt == before and @refusal is not none
+    }
+  }
+
+  claim if command is :hint {
+    @attempt.position == before.position and (@attempt.shows_hint or is_avl(before.position.tree))
+  }
+
+  claim if command is :undo and before.history.last() is some(earlier) {
+    @attempt.position == earlier
+  }
+
+  // As soon as no node is red, the repair is accepted.
+  claim if is_avl(@attempt.position.tree) { @verdict is not none }
+
+  // Then Enter goes on to a new exercise. Nothing else does but a skip.
+  claim if moves_on {
+    is_untouched(@attempt) and @verdict is none and @refusal is none
+  } else {
+    @attempt.exercise == before.exercise
+  }
+
+  // An exercise counts when it's first balanced or skipped, under its own case, and never again.
+  claim if not was_counted and command is :skip {
+    has_one_more(self, old self, before.outcome())
+  } else if not was_counted and is_avl(@attempt.position.tree) {
+    has_one_more(self, old self, @attempt.outcome()) and @verdict?.outcome == @attempt.outcome()
+  } else {
+    identical(@progress, old @progress)
+      and @unsaved == old @unsaved
+      and (moves_on or @verdict == old @verdict)
+  }
+
+  claim every lesson: Lesson {
+    if (old @progress).is_open(lesson) { @progress.is_open(lesson) }
+  }
+
   @refusal = none
   @carry_out(command) catch refusal { @refusal = refusal }
   if @attempt.is_solved() { @count_exercise() }
@@ -53,6 +150,8 @@ pub fn App.run(edit self, command: Command) {
 
 // Takes the progress that was saved, which may include another window's.
 pub fn App.mark_saved(edit self, take saved: Progress) {
+  claim @attempt == old @attempt and @verdict == old @verdict
+
   @progress = saved
   @unsaved.clear()
 }

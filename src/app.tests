@@ -1,4 +1,4 @@
-import ./helpers { solve }
+import ./helpers { graduate, solve }
 import ./syllabus { Case }
 
 test "a repair is counted once, even if it's undone and made again" {
@@ -10,6 +10,14 @@ test "a repair is counted once, even if it's undone and made again" {
   app.run(each(Command.next, Command.skip))
   expect app.progress.standing(case) == progress.Standing { passes: 1, trouble: 0 }
   expect app.verdict is none and not app.attempt.is_solved()
+}
+
+test "a hint or a skip after the repair doesn't make it a fumble" {
+  var app = App.new(Progress {}, 1, uuid.nil)
+  case = app.attempt.exercise.case
+  solve(edit app)
+  for command in [Command.undo, :hint, :skip] { app.run(command) }
+  expect app.progress.standing(case) == progress.Standing { passes: 1, trouble: 0 }
 }
 
 test "only a skip leaves an unsolved exercise, and it's a fumble" {
@@ -33,4 +41,19 @@ test "a student who makes no mistakes meets every lesson in order, and learns ev
 
   expect opened == Lesson.all[1..]
   expect Case.all.all(case => app.progress.standing(case).is_learned())
+}
+
+// The proof is about calls that return, and this shows that they do.
+test "after any commands, the hints finish the repair and Enter goes on" (
+  seed: u64,
+  commands: List<Command>,
+) {
+  var app = App.new(graduate(), seed, uuid.nil)
+  for command in commands.first_items(40) { app.run(command) }
+  follow_hints(edit app)
+  expect app.attempt.is_solved()
+
+  counted = app.unsaved
+  app.run(:next)
+  expect app.refusal is none and not app.attempt.is_solved() and app.unsaved == counted
 }

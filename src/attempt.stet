@@ -35,8 +35,8 @@ pub type Attempt {
   pub readonly history: List<Position> = [],
   // This includes the rotations that were undone.
   pub readonly rotations: Size = 0,
-  has_had_hint: Bool = false,
-  shows_hint: Bool = false,
+  pub readonly has_had_hint: Bool = false,
+  pub readonly shows_hint: Bool = false,
 }
   // Whatever the student does, the tree has the exercise's values, in the same order.
   claim in_order(@position.tree) == in_order(@exercise.broken)
@@ -44,6 +44,13 @@ pub type Attempt {
   claim is_search_tree(@position.tree)
   // The cursor is on a node, and so is every cursor that an undo could bring back.
   claim is_on_a_node(@position) and every earlier in @history { is_on_a_node(earlier) }
+  // Nothing takes back a hint or a rotation, so a fumble can't be hidden.
+  claim every method {
+    @exercise == old @exercise
+      and @rotations >= old @rotations
+      and (@has_had_hint or not old @has_had_hint)
+  }
+  claim if @shows_hint { @has_had_hint }
 
 pub spec fn is_on_a_node(position: Position) -> Bool {
   subtree(position.tree, position.cursor) is not :empty
@@ -60,6 +67,9 @@ pub spec fn only_walked(after: Attempt, before: Attempt) -> Bool {
 }
 
 pub fn Attempt.new(take exercise: Exercise) -> Attempt {
+  claim result.exercise == exercise and result.position.tree == exercise.broken
+  claim result.history.is_empty() and result.rotations == 0 and not result.has_had_hint
+
   Attempt { position: Position { tree: exercise.broken, cursor: [] }, exercise }
 }
 
@@ -122,7 +132,8 @@ pub fn Attempt.rotate(edit self, direction: Side) {
     @position.tree == asked_for and @history == old @history + [old @position]
   }
 
-  claim @position.cursor == old @position.cursor
+  claim if succeeds { @rotations == old @rotations + 1 }
+  claim @position.cursor == old @position.cursor and @has_had_hint == old @has_had_hint
   claim if fails { self == old self }
 
   proof lifts_a_child(@position.tree, @position.cursor, direction)
@@ -138,6 +149,7 @@ pub fn Attempt.rotate(edit self, direction: Side) {
 pub fn Attempt.undo(edit self) {
   claim succeeds == (old @history.size > 0)
   claim if succeeds { old @history == @history + [@position] }
+  claim @rotations == old @rotations and @has_had_hint == old @has_had_hint
   claim if fails { self == old self }
 
   @position = @history.pop() else fail Refusal.nothing_to_undo
@@ -146,8 +158,8 @@ pub fn Attempt.undo(edit self) {
 
 pub fn Attempt.ask_for_hint(edit self) {
   claim succeeds == not is_avl(old @position.tree)
-  claim @position == old @position
-  claim if succeeds { @shows_hint }
+  claim @position == old @position and @history == old @history and @rotations == old @rotations
+  claim if succeeds { @shows_hint } else { self == old self }
 
   if @is_solved() { fail Refusal.already_balanced }
   @has_had_hint = true
@@ -157,6 +169,9 @@ pub fn Attempt.ask_for_hint(edit self) {
 // The hint that was asked for. It stays while the student walks, until the tree changes.
 pub fn Attempt.hint(self) -> Hint? {
   claim (result is not none) == (@shows_hint and not is_avl(@position.tree))
+
+  // It's the one that the proof in hints is about, for the tree as it stands.
+  claim if @shows_hint { result == hint_for(@position.tree) }
   claim if result is some(hint) {
     rotation(@position.tree, hint.move.route, hint.move.direction) is not none
   }
@@ -166,6 +181,11 @@ pub fn Attempt.hint(self) -> Hint? {
 
 // How the exercise would count if it ended now.
 pub fn Attempt.outcome(self) -> Outcome {
+  spec is_unaided = is_avl(@position.tree) and not @has_had_hint
+  claim (result is :skipped) == not is_avl(@position.tree)
+  claim (result is :clean) == (is_unaided and @rotations <= @exercise.par)
+  claim (result is :roundabout) == (is_unaided and @rotations > @exercise.par)
+
   if not @is_solved() { return :skipped }
   if @has_had_hint { return :hinted }
   if @rotations > @exercise.par { :roundabout } else { :clean }

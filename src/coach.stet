@@ -1,5 +1,5 @@
 // What the program says to the student.
-import ./app { Verdict }
+import ./app { Command, Verdict, commands_for }
 import ./attempt { Attempt, Position, Refusal }
 import ./exercises { Exercise }
 import ./hints { Hint }
@@ -71,22 +71,26 @@ pub fn instruct(hint: Hint, position: Position) -> Text {
 
 // The keys that make a move from where the cursor is, as in "↑×3 ← r".
 fn keys_for(move: Move, cursor: [Side]) -> Text {
-  var shared = 0
-  while shared < cursor.size and move.route.get(shared) == cursor[shared] { shared += 1 }
-
-  var keys: List<Str> = List.filled(cursor.size - shared, "↑")
-  for side in move.route[shared..] {
-    keys.push(if side is :left { "←" } else { "→" })
-  }
-
-  keys.push(if move.direction is :left { "l" } else { "r" })
-
+  keys = commands_for(move, cursor).map(command => key_name(command))
   var words = List<Text>()
   for run in keys.chunks_by(key => key) {
     words.push(if run.size > 2 { "{run[0]}×{run.size}" } else { run.join(" ") })
   }
 
   words.join(" ")
+}
+
+table key_name(command: Command) -> Str {
+  :walk_up              => "↑"
+  :walk_down(:left)     => "←"
+  :walk_down(:right)    => "→"
+  :walk_to_taller_child => "↓"
+  :rotate(:left)        => "l"
+  :rotate(:right)       => "r"
+  :undo                 => "u"
+  :hint                 => "h"
+  :skip                 => "s"
+  :next                 => "Enter"
 }
 
 pub fn explain(hint: Hint, tree: Tree) -> Text {

@@ -54,6 +54,7 @@ pub fn generate(case: Case, edit rng: Rng) -> Exercise {
 // Returns none if the change breaks nothing, or doesn't give a clear example of any case.
 pub fn exercise_from(before: Tree, change: Change) -> Exercise? {
   proved require is_search_tree(before) and is_avl(before)
+  claim if result is some(exercise) { exercise.par == textbook_repair(exercise.broken).size }
 
   broken = match change {
     :insert(value) => before.inserted(value)

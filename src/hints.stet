@@ -77,10 +77,17 @@ pub fn textbook_repair(tree: Tree) -> List<Hint> {
   // Following the hints always finishes the repair, from any tree at all.
   claim terminates
   claim followed(tree, result) is some(end) and is_avl(end)
+  claim every at, hint in result {
+    followed(tree, result[..at]) is some(reached) and hint_for(reached) == hint
+  }
 
   var current = tree, hints = List<Hint>()
   while hint_for(current) is some(hint) {
     invariant followed(tree, hints) == current
+    invariant every at, earlier in hints {
+      followed(tree, hints[..at]) is some(reached) and hint_for(reached) == earlier
+    }
+
     decreases (total_height(current), wait(current))
 
     current = current.rotated(hint.move.route, hint.move.direction)

@@ -40,7 +40,11 @@ pub fn Standing.weight(self) -> Int {
   if @is_learned() { 1 } else { 6 }
 }
 
-fn Standing.after(self, outcome: Outcome) -> Standing {
+pub fn Standing.after(self, outcome: Outcome) -> Standing {
+  // Any repair with no hint counts toward the next lesson, however long it was, and no other does.
+  claim result.passes
+    == if outcome is :hinted | :skipped or @is_learned() { @passes } else { @passes + 1 }
+
   is_unaided = outcome is :clean | :roundabout
   Standing {
     passes: if is_unaided { min(@passes + 1, passes_to_learn) } else { @passes },
@@ -54,8 +58,16 @@ fn Standing.after(self, outcome: Outcome) -> Standing {
 
 pub fn Progress.standing(self, case: Case) -> Standing { @cases.get(case) else Standing {} }
 
+// One result is added to its own case, and the others are as they were.
+pub spec fn is_recorded(after: Progress, before: Progress, case: Case, outcome: Outcome) -> Bool {
+  after.standing(case) == before.standing(case).after(outcome) and every other: Case {
+    other == case or after.standing(other) == before.standing(other)
+  }
+}
+
 pub fn Progress.record(edit self, case: Case, outcome: Outcome) {
   spec before = (old self).standing(case)
+  claim is_recorded(self, old self, case, outcome)
 
   // A fumble makes its case weigh more, up to the limit, and more than any that isn't in trouble.
   claim if outcome is not :clean {
@@ -67,9 +79,6 @@ pub fn Progress.record(edit self, case: Case, outcome: Outcome) {
   }
 
   claim if outcome is :clean { @standing(case).weight() <= before.weight() }
-  claim every other: Case {
-    if other != case { @standing(other) == (old self).standing(other) }
-  }
 
   // No lesson is ever taken away.
   claim every lesson: Lesson {
