@@ -58,7 +58,7 @@ spec fn is_untouched(attempt: Attempt) -> Bool { attempt == Attempt.new(attempt.
 
 pub fn App.new(take progress: Progress, seed: u64, session: Uuid) -> App {
   claim is_untouched(result.attempt) and result.verdict is none and result.unsaved.is_empty()
-  claim result.progress == progress
+  claim result.progress == progress and progress.is_open(result.attempt.exercise.case.lesson)
 
   var rng = random.new(seed)
   attempt = draw_exercise(progress, edit rng)
@@ -66,6 +66,10 @@ pub fn App.new(take progress: Progress, seed: u64, session: Uuid) -> App {
 }
 
 fn draw_exercise(progress: Progress, edit rng: Rng) -> Attempt {
+  claim any Progress.choose_case(drawn_from, _) returned case {
+    identical(drawn_from, progress) and result.exercise.case == case
+  }
+
   case = progress.choose_case(edit rng)
   Attempt.new(exercises.generate(case, edit rng))
 }
@@ -123,7 +127,10 @@ pub fn App.run(edit self, command: Command) {
 
   // Then Enter goes on to a new exercise. Nothing else does but a skip.
   claim if moves_on {
-    is_untouched(@attempt) and @verdict is none and @refusal is none
+    is_untouched(@attempt)
+      and @verdict is none
+      and @refusal is none
+      and @progress.is_open(@attempt.exercise.case.lesson)
   } else {
     @attempt.exercise == before.exercise
   }
@@ -170,6 +177,11 @@ fn App.carry_out(edit self, command: Command) {
 }
 
 fn App.move_on(edit self) {
+  // The result that has just been counted is in the weights that the next exercise is drawn by.
+  claim any draw_exercise(drawn_from, _) returned drawn {
+    identical(drawn_from, @progress) and @attempt == drawn
+  }
+
   @count_exercise()
   @attempt = draw_exercise(@progress, edit @rng)
   @verdict = none

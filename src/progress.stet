@@ -1,4 +1,6 @@
 // What the student has learned so far, and which case comes next.
+part proofs/progress
+
 import json { Json }
 import random { Rng }
 import uuid { Uuid }
@@ -80,6 +82,14 @@ pub fn Progress.record(edit self, case: Case, outcome: Outcome) {
 
   claim if outcome is :clean { @standing(case).weight() <= before.weight() }
 
+  // The same goes for the weights that the next case is drawn by.
+  claim if outcome is not :clean and (old self).is_open(case.lesson) {
+    (@weight(case) > (old self).weight(case) or before.trouble == max_trouble)
+      and every other: Case {
+        if @standing(other).trouble == 0 { @weight(case) > @weight(other) }
+      }
+  }
+
   // No lesson is ever taken away.
   claim every lesson: Lesson {
     if (old self).is_open(lesson) { @is_open(lesson) }
@@ -109,23 +119,71 @@ pub fn Progress.after(self, exercises: [Finished]) -> Progress {
 
 // A lesson opens when every case of the earlier ones is learned.
 pub fn Progress.is_open(self, lesson: Lesson) -> Bool {
+  claim result == every case: Case {
+    if Int(case.lesson) < Int(lesson) { @standing(case).passes == passes_to_learn }
+  }
+
   Case.all.all(case => Int(case.lesson) >= Int(lesson) or @standing(case).is_learned())
 }
 
 // The furthest lesson that's open.
 pub fn Progress.lesson(self) -> Lesson {
+  claim every lesson: Lesson { @is_open(lesson) == (Int(lesson) <= Int(result)) }
+
   Lesson.all.last_where(lesson => @is_open(lesson)) else panic("the first lesson is always open")
 }
 
+// How many tickets a case has in the draw.
 pub fn Progress.weight(self, case: Case) -> Int {
+  claim result >= 0 and (result > 0) == @is_open(case.lesson)
+  claim if @is_open(case.lesson) { result == @standing(case).weight() }
+
   if @is_open(case.lesson) { @standing(case).weight() } else { 0 }
 }
 
-pub fn Progress.total_weight(self) -> Int { Case.all.sum(case => @weight(case)) }
+pub fn Progress.total_weight(self) -> Int {
+  claim result == tickets_before(self, Case.all.size)
+
+  prove every count in 0..=Case.all.size {
+    Case.all[..count].sum(case => @weight(case)) == tickets_before(self, count)
+  }
+
+  Case.all.sum(case => @weight(case))
+}
 
 // Draws one of the open lessons' cases, each in proportion to its weight.
 pub fn Progress.choose_case(self, edit rng: Rng) -> Case {
-  at = rng.weighted(Case.all.map(case => F64(@weight(case))))
-    else panic("the first lesson is always open")
-  Case.all[at]
+  claim @is_open(result.lesson)
+  claim Rng.below.calls.size == 1
+  claim any Rng.below(_, tickets) returned ticket {
+    tickets == @total_weight() and result == @holder(ticket)
+  }
+
+  @holder(rng.below(@total_weight()))
+}
+
+// The tickets are numbered from 0, and each case holds a run of them that's as long as its weight.
+fn Progress.holder(self, ticket: Int) -> Case {
+  proved require 0 <= ticket < @total_weight()
+  claim tickets_before(self, Int(result))
+    <= ticket
+    < tickets_before(self, Int(result)) + @weight(result)
+
+  var handed_out = 0
+  for at, case in Case.all {
+    invariant handed_out == tickets_before(self, at) and handed_out <= ticket
+
+    handed_out += @weight(case)
+    if ticket < handed_out { return case }
+  }
+
+  panic("there's no such ticket")
+}
+
+// How many tickets the first `count` cases hold.
+spec fn tickets_before(progress: Progress, count: Int) -> Int {
+  claim result >= 0
+
+  if not 0 < count <= Case.all.size { return 0 }
+  tickets_before(progress, count - 1) + progress.weight(Case.all[count - 1])
 }

@@ -50,3 +50,22 @@ test "only an open lesson's case is drawn" (progress: Progress, seed: u64) {
   var rng = random.new(seed)
   expect progress.is_open(progress.choose_case(edit rng).lesson)
 }
+
+test "a fumbled case has 12 tickets, one that's being learned 6, and a mastered one 1" {
+  var progress = learned(Case.all[..3])
+  progress.record(:right_right, :hinted)
+  holders = List.filled_by(progress.total_weight(), ticket => progress.holder(ticket))
+  expect Case.all.map(case => holders.count(holder => holder == case))
+    == [1, 12, 1, 6, 0, 0, 0, 0, 0]
+}
+
+test "no run of fumbles takes more than four clean solves to work off" {
+  var progress = learned(Case.all), weights = List<Int>()
+  for _ in 0..10 { progress.record(:left_left, :skipped) }
+  for _ in 0..5 {
+    weights.push(progress.weight(:left_left))
+    progress.record(:left_left, :clean)
+  }
+
+  expect weights == [18, 15, 12, 9, 1]
+}
