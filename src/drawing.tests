@@ -1,5 +1,5 @@
 import ./attempt { Position }
-import ./helpers { tree_of }
+import ./helpers { nodes_of, read_nodes, tree_of }
 import ./layout { Room, arrange }
 import ./tree { Side, Tree }
 
@@ -31,25 +31,29 @@ test "a tree shows its values, heights, red nodes, cursor and hint" {
   ]
 }
 
-// The depth of the deepest node, found without asking the tree for its height.
-fn deepest(tree: Tree) -> Int { tree.routes().map(route => route.size + 1).max() else 0 }
-
-test "every node is drawn whole, and is red just if its sides differ by two" (bytes: List<u8>) {
+test "every node is drawn whole, with its height, and is red just if its sides differ by two" (
+  bytes: List<u8>,
+  cursor_choice: u8,
+  hint_choice: u8,
+) {
   tree = tangle(bytes)
-  frame = paint(tree, [], 66, 66)
-  var red_text = ""
-  for row in frame.runs() {
-    for run in row {
-      if run.style.background == :red { red_text.add(run.text) }
-    }
-  }
+  (routes, values) = (tree.routes(), tree.values())
+  cursor = routes[Int(cursor_choice) % routes.size]
+  hinted = values[Int(hint_choice) % values.size]
 
-  for route in tree.routes() {
-    :node(left, value, right) = tree.at(route) else panic("no node")
-    label = if route.is_empty() { "[{value}]" } else { "({value})" }
-    expect frame.text().contains(label)
-    expect red_text.contains(label) == ((deepest(left) - deepest(right)).abs() > 1)
-  }
+  // The first size is the tightest that holds the tree.
+  (columns, rows) = each((2 * values.size + 2, 2 * tree.height() + 1), (66, 66))
+  frame = paint(tree, cursor, columns, rows, hinted)
+  expect read_nodes(frame) == nodes_of(Position { tree, cursor }, hinted)
+}
+
+test "a height of two digits is drawn whole, beside its ! and under a hint" {
+  side = each(Side.all)
+  chain = tree_of(List.filled_by(32, at => if side is :right { 10 + at } else { 99 - at }))
+  hinted = chain.child(side).value()
+  shown = read_nodes(paint(chain, [], 66, 65, hinted))
+  expect shown == nodes_of(Position { tree: chain, cursor: [] }, hinted)
+  expect shown.any(node => node.below == "32!")
 }
 
 test "the selected node is always in view" (bytes: List<u8>, choice: u8, columns: u8, rows: u8) {

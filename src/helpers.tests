@@ -1,5 +1,7 @@
 // Trees and students for the tests of every module.
+import extra/tui { Frame }
 import ./app { App }
+import ./attempt { Position }
 import ./hints { hint_for }
 import ./progress { Progress, Standing }
 import ./syllabus { Case }
@@ -48,3 +50,52 @@ pub fn solve(edit app: App) {
 pub fn graduate() -> Progress {
   Progress { cases: Map.of(Case.all, case => (case, Standing { passes: 2 })) }
 }
+
+// A node as the student sees it, such as "[20]" above "3!".
+pub data Shown { label: Text, below: Text, is_painted_red: Bool, has_arrow: Bool }
+
+// Reads the nodes off a screen, from left to right.
+pub fn read_nodes(frame: Frame) -> List<Shown> {
+  grid = frame.text().lines().map(line => line.pad_end(frame.columns).char_list())
+  var red_text = ""
+  for row in frame.runs() {
+    for run in row {
+      if run.style.background == :red { red_text.add(run.text) }
+    }
+  }
+
+  var nodes = List<Shown>()
+  for column in 0..=frame.columns - 4 {
+    for row in 0..grid.size - 1 {
+      cells = grid[row][column..column + 4]
+      if not (cells[0] is '(' | '[' and cells[3] is ')' | ']') { continue }
+      label = text_of(cells)
+      nodes.push(Shown {
+        label,
+        below: text_of(grid[row + 1][column..column + 4].filter(cell => cell is '0'..='9' | '!')),
+        is_painted_red: red_text.contains(label),
+        has_arrow: row > 0 and grid[row - 1][column + 2] == '▼',
+      })
+    }
+  }
+
+  nodes
+}
+
+fn text_of(cells: [Char]) -> Text { cells.map(cell => "{cell}").join("") }
+
+// What the screen should show, worked out without asking the tree for a height or a red node.
+pub fn nodes_of(position: Position, hinted: Int?) -> List<Shown> {
+  position.tree.routes().map(route => {
+    :node(left, value, right) = position.tree.at(route) else panic("no node")
+    is_red = (deepest(left) - deepest(right)).abs() > 1
+    Shown {
+      label: if route == position.cursor { "[{value}]" } else { "({value})" },
+      below: "{1 + max(deepest(left), deepest(right))}{if is_red { "!" } else { "" }}",
+      is_painted_red: is_red,
+      has_arrow: value == hinted,
+    }
+  })
+}
+
+fn deepest(tree: Tree) -> Int { tree.routes().map(route => route.size + 1).max() else 0 }

@@ -1,6 +1,8 @@
 // A Session runs the view with no terminal.
 import uuid
-import ./helpers { graduate }
+import ./helpers { graduate, nodes_of, read_nodes }
+import ./hints { hint_for }
+import ./tree { Side }
 
 type Player { screen: Screen, session: ui.Session }
 
@@ -11,11 +13,15 @@ fn Player.new(take progress: Progress, seed: u64, size: (Int, Int) = (80, 24)) -
   }
 }
 
+fn Player.frame(edit self) -> Frame {
+  edit screen = @screen
+  @session.render((edit provider) => with ui.View = edit provider { show(edit screen) })
+}
+
 // Returns the text on the screen after this long.
 fn Player.wait(edit self, time: Duration) -> Text {
   @session.advance(time)
-  edit screen = @screen
-  @session.render((edit provider) => with ui.View = edit provider { show(edit screen) }).text()
+  @frame().text()
 }
 
 // Returns the text on the screen just after these keys. The arrows are written as they're shown.
@@ -135,6 +141,51 @@ test "after any keys, doing what the hints say finishes the repair" (
   expect screen.contains("Press Enter to go on")
 }
 
+test "after any keys, the heights, the red nodes and the hint are those of the tree as it stands" (
+  seed: u64,
+  keystrokes: List<Keystroke>,
+) {
+  set_time_limit(120s)
+
+  // Even a chain of 32 nodes fits on this screen.
+  var player = Player.new(graduate(), seed, (80, 74))
+  _ = player.press(keystrokes.first_items(60).map(stroke => stroke.key).join(""))
+  position = player.screen.app.attempt.position
+  expected = nodes_of(position, none)
+  expect read_nodes(player.frame()) == expected
+
+  screen = player.press("h")
+  hint = hint_for(position.tree) else return
+  hinted = position.tree.at(hint.move.route).value() else panic("no node")
+  expect read_nodes(player.frame()) == nodes_of(position, hinted)
+  expect screen.contains("Hint: rotate {hint.move.direction.name} at {hinted}.")
+  expect screen.contains(
+    ". {expected.count(node => node.is_painted_red).with_noun("node is", "nodes are")} red."
+  )
+}
+
+test "the keys for the longest walk that a hint can need all show on 80 by 24" {
+  var seed: u64 = 0
+  while App.new(graduate(), seed, uuid.nil).attempt.exercise.case != :three_repairs { seed += 1 }
+  var player = Player.new(graduate(), seed)
+
+  // This makes a zigzag of all the nodes, whose keys have no runs to shorten, and goes back up.
+  for _ in 0..16 {
+    for side in [Side.right, Side.left] {
+      for _ in 0..32 { player.screen.app.run(:rotate(side)) }
+      player.screen.app.run(:walk_down(side))
+    }
+  }
+
+  tangled = player.screen.app.attempt.position.tree
+  expect tangled.height() == 32 and player.press("↑".repeat(32) + "h").contains("→ ← ".repeat(8))
+
+  _ = player.follow_hint()
+  hint = hint_for(tangled) else panic("there's no hint")
+  expect tangled.rotated(hint.move.route, hint.move.direction)
+    == player.screen.app.attempt.position.tree
+}
+
 test "every new exercise fits on 80 by 24" (seed: u64) {
   var player = Player.new(graduate(), seed)
   screen = player.press("")
@@ -154,8 +205,13 @@ test "a hint and its reason both show on a very wide screen" {
   expect screen.contains("Hint: rotate left at 62") and screen.contains("so lift 63 above 62.")
 }
 
-test "the cursor stays in view on a small screen" (seed: u64, keystrokes: List<Keystroke>) {
+test "the cursor stays in view on a small screen" (
+  seed: u64,
+  keystrokes: List<Keystroke>,
+  has_save_failed: Bool,
+) {
   var player = Player.new(graduate(), seed, (20, 8))
+  player.screen.save_error = if has_save_failed { "the disk is full" } else { none }
   for stroke in keystrokes.first_items(30) {
     screen = player.press(stroke.key)
     value = player.screen.app.attempt.position.selected().value() else panic("no node")
