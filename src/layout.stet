@@ -4,7 +4,7 @@
 // never overlap, a rotation only moves them up or down, and a lopsided tree is no wider than a
 // balanced one. A tree that doesn't fit scrolls with the cursor.
 import ./attempt { Position }
-import ./tree { Tree }
+import ./tree { Tree, levels, subtree }
 
 // A node is drawn as "(42)", from two cells left of its column to one cell right of it. Its height
 // goes on the row below.
@@ -25,8 +25,32 @@ pub data Spot { value: Int, parent: Int?, height: Int, is_red: Bool, column: Int
 // that the spacing doesn't change as the student repairs it.
 pub data Room { columns: Int, rows: Int, usual_height: Int }
 
+// Each node's value, its height and whether it's red, from left to right.
+pub spec fn labels(tree: Tree) -> [(Int, Int, Bool)] {
+  :node(left, value, right) = tree else return []
+  labels(left) + [(value, levels(tree), (levels(left) - levels(right)).abs() > 1)] + labels(right)
+}
+
+pub spec fn labels_on(spots: [Spot]) -> [(Int, Int, Bool)] {
+  spots.map(spot => (spot.value, spot.height, spot.is_red))
+}
+
+// All four cells of the node's label are in the room.
+pub spec fn is_in_view(spot: Spot, room: Room) -> Bool {
+  2 <= spot.column <= room.columns - 2 and 0 <= spot.row < room.rows
+}
+
 // Returns a spot for each node, in sorted order. Some may be outside the room.
 pub fn arrange(position: Position, room: Room) -> List<Spot> {
+  claim labels_on(result) == labels(position.tree)
+
+  // The selected node is in view, however lopsided the tree is, in any room that can hold a node.
+  claim if room.columns >= label_width and room.rows >= 1 {
+    any spot in result {
+      spot.value == subtree(position.tree, position.cursor).value() and is_in_view(spot, room)
+    }
+  }
+
   var spots = List<Spot>()
   add_on_grid(edit spots, position.tree, none, 0)
   selected = position.selected().value()
@@ -48,6 +72,12 @@ pub fn arrange(position: Position, room: Room) -> List<Spot> {
 
 // Gives each node its rank as its column, and its depth as its row.
 fn add_on_grid(edit spots: List<Spot>, tree: Tree, parent: Int?, depth: Int) {
+  claim labels_on(spots) == labels_on(old spots) + labels(tree)
+  claim (old spots).is_prefix_of(spots)
+  claim every at in (old spots).size..spots.size {
+    spots[at].column == at and depth <= spots[at].row < depth + levels(tree)
+  }
+
   :node(left, value, right) = tree else return
   add_on_grid(edit spots, left, value, depth + 1)
   (height, is_red) = (tree.height(), tree.is_red())
@@ -62,6 +92,7 @@ fn step(space: Int, gaps: Int, least: Int, most: Int) -> Int {
 // Where a drawing of this extent starts. It's centered if it fits, and follows `focus` if not.
 fn offset(focus: Int, extent: Int, space: Int) -> Int {
   claim if 0 <= focus < extent and space > 0 { 0 <= result + focus < space }
+  claim if 2 <= focus <= extent - 2 and space >= 4 { 2 <= result + focus <= space - 2 }
   claim if extent <= space { 0 <= result and result + extent <= space }
 
   if extent <= space { (space - extent) / 2 } else { (space / 2 - focus).clamp(space - extent, 0) }

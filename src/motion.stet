@@ -2,7 +2,7 @@
 // never has to wait for it.
 import ./attempt { Position }
 import ./exercises { Exercise }
-import ./layout { Room, Spot, arrange }
+import ./layout { Room, Spot, arrange, labels, labels_on }
 
 const announcement_time = 1s
 const slide_time = 400ms
@@ -32,6 +32,9 @@ pub fn Motion.end_announcement(edit self, exercise: Exercise, now: Duration) {
 
 // Where the nodes are, this long into a slide.
 pub fn slide(from: Position, to: Position, room: Room, elapsed: Duration) -> List<Spot> {
+  // The heights and the red nodes are the new tree's from the first frame.
+  claim labels_on(result) == labels(to.tree)
+
   time = min(elapsed.float_seconds() / slide_time.float_seconds(), 1.0)
   eased = time * time * (3.0 - 2.0 * time)
   starts = arrange(from, room)
