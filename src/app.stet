@@ -6,7 +6,7 @@ import uuid { Uuid }
 import ./attempt { Attempt, Outcome, Refusal, only_walked }
 import ./exercises
 import ./hints { followed, hint_for, textbook_repair }
-import ./progress { Finished, Progress, is_recorded }
+import ./progress { Finished, Progress, are_numbered_in_order, is_recorded }
 import ./syllabus { Lesson }
 import ./tree { Move, Side, is_avl, lifts_a_child, on_the_way, rotation, subtree }
 
@@ -53,6 +53,10 @@ pub type App {
   pub readonly session: Uuid,
   rng: Rng,
 }
+  claim are_numbered_in_order(@unsaved)
+  claim every finished in @unsaved {
+    finished.session == @session and @progress.has_counted(finished)
+  }
 
 spec fn is_untouched(attempt: Attempt) -> Bool { attempt == Attempt.new(attempt.exercise) }
 

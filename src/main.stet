@@ -11,6 +11,8 @@ import ./app { App }
 import ./storage
 import ./view { Screen }
 
+claim never uses files except [storage.default_path, storage.load, storage.save]
+
 // Practice rebalancing AVL trees by hand.
 data Options {
   progress: cli.File?,  // keep progress in FILE, in place of the usual one
@@ -28,6 +30,14 @@ const retry_delay = 5s
 type Failure { message: LogLine }
 
 fn save(path: Path, edit app: App) {
+  // An exercise waits to be saved until a save has succeeded.
+  claim if fails { identical(app, old app) } else { app.unsaved.is_empty() }
+  claim if succeeds and not (old app).unsaved.is_empty() {
+    any storage.save(_, _, exercises) returned saved {
+      exercises == (old app).unsaved and identical(app.progress, saved)
+    }
+  }
+
   if app.unsaved.is_empty() { return }
   app.mark_saved(storage.save(path, app.progress, app.unsaved))
 }

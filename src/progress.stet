@@ -111,9 +111,62 @@ pub fn Progress.count(edit self, finished: Finished) {
   @last_counted[finished.session] = finished.number
 }
 
+pub spec fn are_numbered_in_order(exercises: [Finished]) -> Bool {
+  every later in 0..exercises.size {
+    every earlier in 0..later { exercises[earlier].number < exercises[later].number }
+  }
+}
+
+// A case's standing after each of its exercises that `before` hasn't counted, once each.
+pub spec fn replayed(before: Progress, exercises: [Finished], case: Case) -> Standing {
+  last = exercises.last() else return before.standing(case)
+  standing = replayed(before, exercises[..exercises.size - 1], case)
+  if last.case == case and not before.has_counted(last) {
+    standing.after(last.outcome)
+  } else {
+    standing
+  }
+}
+
 pub fn Progress.after(self, exercises: [Finished]) -> Progress {
+  proved require are_numbered_in_order(exercises)
+
+  // No new exercise is left out, and none that was counted is counted again.
+  claim every case: Case { result.standing(case) == replayed(self, exercises, case) }
+
+  // They all stay counted, whatever is added later, and so do other sessions'.
+  claim every finished in exercises { result.has_counted(finished) }
+  claim every session: Uuid { result.last_number(session) >= @last_number(session) }
+  claim every session: Uuid {
+    if exercises.all(finished => finished.session != session) {
+      result.last_number(session) == @last_number(session)
+    }
+  }
+
+  // Nothing that was learned is lost.
+  claim every case: Case { result.standing(case).passes >= @standing(case).passes }
+
   var progress = self
-  for finished in exercises { progress.count(finished) }
+  for at, finished in exercises {
+    invariant every case: Case {
+      progress.standing(case) == replayed(self, exercises[..at], case)
+    }
+
+    invariant every case: Case { progress.standing(case).passes >= @standing(case).passes }
+    invariant every session: Uuid { progress.last_number(session) >= @last_number(session) }
+    invariant every session: Uuid {
+      if exercises.all(other => other.session != session) {
+        progress.last_number(session) == @last_number(session)
+      }
+    }
+
+    invariant every index, other in exercises {
+      progress.has_counted(other) == (index < at or @has_counted(other))
+    }
+
+    progress.count(finished)
+  }
+
   progress
 }
 

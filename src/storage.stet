@@ -2,7 +2,7 @@
 import io
 import json
 import settings
-import ./progress { Finished, Progress }
+import ./progress { Finished, Progress, are_numbered_in_order }
 
 // The screen is frozen while a save waits for another window's.
 const longest_wait = 1s
@@ -16,6 +16,8 @@ pub fn default_path() -> Path fails settings.Invalid | io.Error {
 }
 
 pub fn load(path: Path) -> Progress {
+  claim never uses files except [io.read]
+
   contents = io.read(path) catch io.Error { reason: :missing, .. } { return Progress {} }
   json.decode_saved<Progress>(contents)
 }
@@ -24,6 +26,12 @@ pub fn load(path: Path) -> Progress {
 // sum. If there's no file, it saves `current`, which includes `unsaved` already. It's safe to
 // call again after a failure, since an exercise that reached the file isn't added twice.
 pub fn save(path: Path, current: Progress, unsaved: [Finished]) -> Progress {
+  proved require are_numbered_in_order(unsaved)
+
+  // An update is all or nothing, and takes turns with other windows.
+  claim never uses files except [io.update]
+  claim if succeeds { io.update returned _ }
+
   var merged = current
   io.update(path, wait: longest_wait, contents => {
     merged = if contents is some(saved) {
