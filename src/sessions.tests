@@ -1,9 +1,11 @@
 // Whole sessions of the real program, on a simulated machine with a disk and terminals.
 import json
 import tasks
+import unix { SignalKind }
 import extra/tui
 import server/scenarios {
-  HostProcess, becomes_true, main_host, read_file, start_command, write_file,
+  HostProcess, becomes_true, main_host, power_loss, read_file, remove_file, start_command,
+  write_file,
 }
 import ./main
 import ./progress { Progress, Standing }
@@ -168,5 +170,54 @@ test "a file from before sessions had ids is carried on" with scenarios {
     window = open_window()
     window.type_text(repair)
     expect quit(window) == 0 and saved_passes() == 2
+  })
+}
+
+test "whatever fails short of a crash, a repair is saved once and outlasts a power cut"
+    with scenarios {
+  set_time_limit(120s)
+  on_a_machine(() => {
+    window = open_window()
+    simulate(only: [:error, :slow], () => {
+      window.type_text(repair)
+      _ = tasks.sleep(1s)
+    })
+
+    wait_for(window, "Balanced!")
+    expect quit(window) == 0
+    power_loss()
+    expect saved_passes() == 1
+  })
+}
+
+test "a repair that's waiting for a retry is saved when a signal ends the session" with scenarios {
+  signal = each(SignalKind.term, SignalKind.hup)
+  on_a_machine(() => {
+    window = open_window()
+    main_host().edit_disk(disk => disk.free_bytes = 0)
+    window.type_text(repair)
+    wait_for(window, "Progress isn't saved")
+    main_host().edit_disk(disk => disk.free_bytes = 1_000_000)
+
+    // A hangup means that the terminal has gone.
+    if signal is :hup { window.close_output() }
+    window.signal(signal)
+    _ = window.wait_for_exit(1s)
+    expect saved_passes() == 1
+  })
+}
+
+test "a file that's deleted during a session is written again, and later saves add to it"
+    with scenarios {
+  on_a_machine(() => {
+    window = open_window()
+    window.type_text(repair)
+    expect becomes_true(10s, () => saved_passes() == 1)
+    remove_file(file)
+    window.type_text("\rs")
+    expect becomes_true(10s, () => saved_passes() == 1)
+    window.type_text("s")
+    expect quit(window) == 0 and saved_passes() == 1
+    expect saved_progress().last_counted.values() == [3]
   })
 }
