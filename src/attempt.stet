@@ -116,6 +116,7 @@ pub fn Attempt.walk_to_taller_child(edit self) {
     @position.cursor == route + [if left >= right { :left } else { :right }]
   }
 
+  // The two routes in the claims lead to the selected node's children.
   proof one_step_down(@position.tree, route, :left)
   proof one_step_down(@position.tree, route, :right)
   selected = @position.selected()

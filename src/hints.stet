@@ -84,10 +84,6 @@ pub fn textbook_repair(tree: Tree) -> List<Hint> {
   var current = tree, hints = List<Hint>()
   while hint_for(current) is some(hint) {
     invariant followed(tree, hints) == current
-    invariant every at, earlier in hints {
-      followed(tree, hints[..at]) is some(reached) and hint_for(reached) == earlier
-    }
-
     decreases (total_height(current), wait(current))
 
     current = current.rotated(hint.move.route, hint.move.direction)

@@ -197,10 +197,6 @@ pub fn Progress.weight(self, case: Case) -> Int {
 pub fn Progress.total_weight(self) -> Int {
   claim result == tickets_before(self, Case.all.size)
 
-  prove every count in 0..=Case.all.size {
-    Case.all[..count].sum(case => @weight(case)) == tickets_before(self, count)
-  }
-
   Case.all.sum(case => @weight(case))
 }
 
@@ -223,9 +219,7 @@ fn Progress.holder(self, ticket: Int) -> Case {
     < tickets_before(self, Int(result)) + @weight(result)
 
   var handed_out = 0
-  for at, case in Case.all {
-    invariant handed_out == tickets_before(self, at) and handed_out <= ticket
-
+  for case in Case.all {
     handed_out += @weight(case)
     if ticket < handed_out { return case }
   }

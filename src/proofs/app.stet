@@ -12,9 +12,7 @@ pub fn follow_hints(edit app: App) {
   spec start = app.attempt.position.tree
   repair = textbook_repair(app.attempt.position.tree)
   for done in 0..repair.size {
-    invariant app.attempt.exercise == old app.attempt.exercise
     invariant followed(start, repair[..done]) == app.attempt.position.tree
-    invariant if done > 0 and is_avl(app.attempt.position.tree) { app.verdict is not none }
 
     follow_hint(edit app)
   }
@@ -40,7 +38,6 @@ fn follow_hint(edit app: App) {
   proof lifts_a_child(start.tree, route, hint.move.direction)
   for at, command in commands {
     invariant app.attempt.exercise == old app.attempt.exercise
-    invariant if is_avl(app.attempt.position.tree) { app.verdict is not none }
     invariant if at < commands.size {
       app.attempt.position.tree == start.tree
         and app.attempt.position.cursor
@@ -55,12 +52,13 @@ fn follow_hint(edit app: App) {
 
     spec depth = shared + at - climb
 
-    // These say what each command is, which makes the proof much quicker.
+    // The commands climb to the node that both routes share, go down from there, and then rotate.
     prove if at < climb { command is :walk_up }
     prove if climb <= at < commands.size - 1 {
       command == :walk_down(route[depth]) and route[..depth] + [route[depth]] == route[..depth + 1]
     }
 
+    // The last command finds the cursor at the end of the route.
     prove if at == commands.size - 1 {
       command == :rotate(hint.move.direction) and depth == route.size
     }

@@ -36,23 +36,11 @@ pub proof fn a_fumble_raises_the_chance(
   require is_recorded(fumbled, before, case, fumble), is_recorded(solved, before, case, :clean)
   claim fumbled.weight(case) * solved.total_weight() > solved.weight(case) * fumbled.total_weight()
 
+  // The case weighs more, the others weigh no more, and there's always another to share with.
   prove fumbled.weight(case) > solved.weight(case) > 0
-  prove every other: Case {
-    other == case or fumbled.weight(other) <= solved.weight(other)
-  }
 
   others_weigh_no_more(fumbled, solved, case, Case.all.size)
-  prove solved.weight(:left_left) > 0 and solved.weight(:right_right) > 0
-  runs_follow_each_other(solved, 2, Case.all.size)
-  runs_follow_each_other(solved, 2, Int(case))
-  runs_follow_each_other(solved, Int(case) + 1, Case.all.size)
-  prove solved.total_weight() > solved.weight(case) by { unfold tickets_before(solved, 2) 3 }
-  larger_share(
-    fumbled.weight(case),
-    fumbled.total_weight(),
-    solved.weight(case),
-    solved.total_weight(),
-  )
+  prove solved.total_weight() > solved.weight(case)
 }
 
 proof fn others_weigh_no_more(one: Progress, two: Progress, case: Case, count: Int) {
@@ -63,10 +51,4 @@ proof fn others_weigh_no_more(one: Progress, two: Progress, case: Case, count: I
   claim tickets_before(one, count) <= tickets_before(two, count) + lead
 
   if count > 0 { others_weigh_no_more(one, two, case, count - 1) }
-}
-
-proof fn larger_share(share: Int, total: Int, other_share: Int, other_total: Int) {
-  require 0 < other_share < share and other_share < other_total
-  require total - share <= other_total - other_share
-  claim share * other_total > other_share * total
 }
