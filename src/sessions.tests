@@ -221,3 +221,17 @@ test "a file that's deleted during a session is written again, and later saves a
     expect saved_progress().last_counted.values() == [3]
   })
 }
+
+test "every exercise that was finished while saves failed is saved in the end" with scenarios {
+  on_a_machine(() => {
+    write_file(file, `{"cases":[]}`)
+    window = open_window()
+    main_host().edit_disk(disk => disk.free_bytes = 0)
+    window.type_text(repair + "\rss")
+    wait_for(window, "Progress isn't saved")
+
+    main_host().edit_disk(disk => disk.free_bytes = 1_000_000)
+    expect quit(window) == 0 and saved_passes() == 1
+    expect saved_progress().cases.values().sum(standing => standing.trouble) == 4
+  })
+}

@@ -85,6 +85,9 @@ test "a new exercise shows the balanced tree first, and a key doesn't wait for i
   expect first.contains("Inserting 88…") and not first.contains("(88)") and not first.contains("!")
   expect player.tap("→").contains("On 55")
   expect player.press("").contains("(88)")
+
+  next = player.tap("s")
+  expect next.contains("Inserting") and not next.contains("!")
 }
 
 test "a rotation and its undo each pass through places in between, and then the timer stops" {
@@ -98,6 +101,25 @@ test "a rotation and its undo each pass through places in between, and then the 
     expect player.session.next_timeout() is none
     start = last
   }
+}
+
+test "the count of red nodes follows the tree" {
+  var player = Player.new(Progress {}, 3, (80, 40))
+  for keys in ["", "r", "r", "→l", "u", "u", "u"] {
+    screen = player.press(keys)
+    shown = read_nodes(player.frame())
+    reds = shown.count(node => node.is_painted_red)
+    expect shown == nodes_of(player.screen.app.attempt.position, none)
+    expect screen.contains("Inserted 88. {reds} nodes are red.")
+  }
+}
+
+test "the repair that opens a lesson says so" {
+  var progress = Progress {}
+  for case in [Case.left_left, :left_left, :right_right] { progress.record(case, :clean) }
+  var player = Player.new(progress, 3)
+  screen = player.press("→→l")
+  expect screen.contains("A new lesson is open: Zigzags!") and screen.contains("Lesson 2 of 5")
 }
 
 test "the help fits, and takes the keys until it's closed" {
