@@ -2,6 +2,7 @@
 
 ## Open questions about the spec
 - **What is a fumble?** The spec doesn't say. Here it's asking for a hint, skipping, or making more rotations than the textbook does, counting those that were undone. A long way round is still accepted and still counts toward the next lesson, but its case comes around more often.
+- **More often than what?** Here it's more often than if the exercise had been solved cleanly. The chance on the progress page can still fall after a long way round that opens a lesson, since the new cases then share the draw.
 
 ## Rules that must always hold
 1. My rotations and undos never lose a value or change the sorted order.
@@ -11,6 +12,7 @@
 5. A case that I fumble comes around more often, and a lesson that I've opened stays open.
 6. I can always see the node that I'm on, however lopsided the tree is.
 7. My saved progress isn't lost to a crash, a second window or a file that the program can't read.
+8. Each exercise that I finish or skip counts once, under its own case, even if its save has to be tried again.
 
 ## Other rules that a student would notice
 - A new exercise shows the balanced tree for a second before the change. A key ends that pause, and acts on the changed tree.
@@ -22,5 +24,7 @@
 - An exercise for which the textbook takes several rotations can never be solved in one.
 - A mastered case has a weight of 1, one that's being learned 6, and a fumbled one 9 to 18. A fumble takes two clean solves to work off, and no run of fumbles takes more than four.
 - If the progress file can't be read, the program says so and exits with 1, leaving the file alone.
-- If a save fails, the screen says so, practice goes on, and it's tried again every 5 seconds and on quitting, when a failure exits with 1. The exercise counts once, even if the disk reported a failure for a save that did happen. For that, the file keeps an id and a count for each session that finished an exercise, in about 45 bytes.
+- If a save fails, the screen says so, practice goes on, and it's tried again every 5 seconds and on quitting, when a failure exits with 1.
+- The progress file grows by about 40 bytes for each session that counts an exercise.
+- If the file is deleted during a session, the next save writes it again. If it's replaced, as by an older copy, the next save adds to that, and the session goes on from there, even if that has fewer lessons open.
 - The cursor is in view, once a slide has ended, in any window of at least 20 columns by 8 rows.
