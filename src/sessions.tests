@@ -235,3 +235,32 @@ test "every exercise that was finished while saves failed is saved in the end" w
     expect saved_progress().cases.values().sum(standing => standing.trouble) == 4
   })
 }
+
+test "a lesson stays open when the file is replaced by an older copy" with scenarios {
+  on_a_machine(() => {
+    write_file(file, `{"cases":[["left_left",{"passes":2}],["right_right",{"passes":2}]]}`)
+    window = open_window()
+    write_file(file, `{"cases":[["left_left",{"passes":1}]]}`)
+    window.type_text("s")
+    expect becomes_true(10s, () => not saved_progress().last_counted.is_empty())
+    _ = tasks.sleep(1s)
+    expect screen(window).contains("Lesson 2 of 5")
+    expect quit(window) == 0 and saved_progress().is_open(:zigzags)
+  })
+}
+
+test "a window that knows less doesn't close another's lesson by writing a deleted file again"
+    with scenarios {
+  on_a_machine(() => {
+    behind = open_window()
+    write_file(file, `{"cases":[["left_left",{"passes":2}],["right_right",{"passes":2}]]}`)
+    ahead = open_window()
+    remove_file(file)
+    for window in [behind, ahead] {
+      window.type_text("s")
+      expect quit(window) == 0
+    }
+
+    expect saved_progress().is_open(:zigzags)
+  })
+}
