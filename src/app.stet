@@ -6,7 +6,7 @@ import uuid { Uuid }
 import ./attempt { Attempt, Outcome, Refusal, only_walked }
 import ./exercises
 import ./hints { followed, hint_for, textbook_repair }
-import ./progress { Finished, Progress, are_numbered_in_order, is_recorded }
+import ./progress { Finished, Progress, are_numbered_in_order, is_recorded, keeps_passes }
 import ./syllabus { Lesson }
 import ./tree { Move, Side, is_avl, lifts_a_child, on_the_way, rotation, subtree }
 
@@ -56,6 +56,13 @@ pub type App {
   claim are_numbered_in_order(@unsaved)
   claim every finished in @unsaved {
     finished.session == @session and @progress.has_counted(finished)
+  }
+  // Nothing that happens in a session, whether a command or a save, takes back what was learned.
+  claim every method { keeps_passes(@progress, old @progress) }
+  claim every method {
+    every lesson: Lesson {
+      if (old @progress).is_open(lesson) { @progress.is_open(lesson) }
+    }
   }
 
 spec fn is_untouched(attempt: Attempt) -> Bool { attempt == Attempt.new(attempt.exercise) }

@@ -67,6 +67,11 @@ pub spec fn is_recorded(after: Progress, before: Progress, case: Case, outcome: 
   }
 }
 
+// Nothing that was learned is lost.
+pub spec fn keeps_passes(after: Progress, before: Progress) -> Bool {
+  every case: Case { after.standing(case).passes >= before.standing(case).passes }
+}
+
 pub fn Progress.record(edit self, case: Case, outcome: Outcome) {
   spec before = (old self).standing(case)
   claim is_recorded(self, old self, case, outcome)
