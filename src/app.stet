@@ -168,6 +168,7 @@ pub fn App.run(edit self, command: Command) {
 
 // Takes the progress that was saved, which may include another window's.
 pub fn App.mark_saved(edit self, take saved: Progress) {
+  proved require keeps_passes(saved, @progress)
   claim @attempt == old @attempt and @verdict == old @verdict
 
   @progress = saved

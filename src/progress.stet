@@ -148,8 +148,7 @@ pub fn Progress.after(self, exercises: [Finished]) -> Progress {
     }
   }
 
-  // Nothing that was learned is lost.
-  claim every case: Case { result.standing(case).passes >= @standing(case).passes }
+  claim keeps_passes(result, self)
 
   var progress = self
   for at, finished in exercises {
@@ -157,7 +156,7 @@ pub fn Progress.after(self, exercises: [Finished]) -> Progress {
       progress.standing(case) == replayed(self, exercises[..at], case)
     }
 
-    invariant every case: Case { progress.standing(case).passes >= @standing(case).passes }
+    invariant keeps_passes(progress, self)
     invariant every session: Uuid { progress.last_number(session) >= @last_number(session) }
     invariant every session: Uuid {
       if exercises.all(other => other.session != session) {
@@ -173,6 +172,35 @@ pub fn Progress.after(self, exercises: [Finished]) -> Progress {
   }
 
   progress
+}
+
+// Gives each case the passes that it has in `known`, where those are more.
+pub fn Progress.with_passes_of(self, known: Progress) -> Progress {
+  claim result.last_counted == @last_counted
+  claim every case: Case {
+    result.standing(case).passes == max(@standing(case).passes, known.standing(case).passes)
+      and result.standing(case).trouble == @standing(case).trouble
+  }
+
+  var progress = self
+  for at, case in Case.all {
+    invariant every other: Case {
+      progress.standing(other)
+        == if Int(other) < at {
+          @standing(other).with_passes_of(known.standing(other))
+        } else {
+          @standing(other)
+        }
+    }
+
+    progress.cases[case] = @standing(case).with_passes_of(known.standing(case))
+  }
+
+  progress
+}
+
+fn Standing.with_passes_of(self, known: Standing) -> Standing {
+  Standing { ..self, passes: max(@passes, known.passes) }
 }
 
 // A lesson opens when every case of the earlier ones is learned.

@@ -2,7 +2,7 @@
 import io
 import json
 import settings
-import ./progress { Finished, Progress, are_numbered_in_order }
+import ./progress { Finished, Progress, are_numbered_in_order, keeps_passes }
 
 // The screen is frozen while a save waits for another window's.
 const longest_wait = 1s
@@ -28,14 +28,19 @@ pub fn load(path: Path) -> Progress {
 pub fn save(path: Path, current: Progress, unsaved: [Finished]) -> Progress {
   proved require are_numbered_in_order(unsaved)
 
+  // The file may have fallen behind this session, as when an older copy is put in its place.
+  claim if succeeds { keeps_passes(result, current) }
+
   // An update is all or nothing, and takes turns with other windows.
   claim never uses files except [io.update]
   claim if succeeds { io.update returned _ }
 
   var merged = current
   io.update(path, wait: longest_wait, contents => {
+    invariant keeps_passes(merged, current)
+
     merged = if contents is some(saved) {
-      json.decode_saved<Progress>(saved).after(unsaved)
+      json.decode_saved<Progress>(saved).after(unsaved).with_passes_of(current)
     } else {
       current
     }
