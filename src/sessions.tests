@@ -40,6 +40,15 @@ fn quit(window: HostProcess) -> Int? {
   window.wait_for_exit(10s)
 }
 
+fn remove_folder(path: Str) {
+  main_host().edit_disk(disk => {
+    expect disk.is_folder(path)
+    disk.files.retain((name, _) => not name.starts_with(path))
+    disk.folders.retain((name, _) => not name.starts_with(path))
+    expect not disk.is_folder(path)
+  })
+}
+
 fn saved_progress(path: Str = file) -> Progress {
   contents = read_file(path) else return Progress {}
   json.decode_saved<Progress>(contents)
@@ -262,5 +271,14 @@ test "a window that knows less doesn't close another's lesson by writing a delet
     }
 
     expect saved_progress().is_open(:zigzags)
+  })
+}
+
+test "the folder that's deleted during a session is made again" with scenarios {
+  on_a_machine(() => {
+    window = open_window()
+    remove_folder("/home/ann/.local/state/rotations")
+    window.type_text(repair)
+    expect quit(window) == 0 and saved_passes() == 1
   })
 }
