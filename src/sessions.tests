@@ -42,7 +42,6 @@ fn quit(window: HostProcess) -> Int? {
 
 fn remove_folder(path: Str) {
   main_host().edit_disk(disk => {
-    expect disk.is_folder(path)
     disk.files.retain((name, _) => not name.starts_with(path))
     disk.folders.retain((name, _) => not name.starts_with(path))
     expect not disk.is_folder(path)
@@ -280,5 +279,32 @@ test "the folder that's deleted during a session is made again" with scenarios {
     remove_folder("/home/ann/.local/state/rotations")
     window.type_text(repair)
     expect quit(window) == 0 and saved_passes() == 1
+  })
+}
+
+// What something else may do to the saved progress, short of spoiling it or filling the disk.
+type Mishap = file_deleted | file_reset | folder_deleted | parents_deleted
+
+test "whatever is taken away between exercises, the session ends with what it knows on the disk"
+    with scenarios {
+  set_time_limit(120s)
+  mishaps = [each(Mishap.all), each(Mishap.all)]
+  on_a_machine(() => {
+    window = open_window()
+    window.type_text(repair + "\r")
+    for mishap in mishaps {
+      _ = tasks.sleep(100ms)
+      match mishap {
+        :file_deleted => remove_file(file)
+        :file_reset => write_file(file, `{}`)
+        :folder_deleted => remove_folder("/home/ann/.local/state/rotations")
+        :parents_deleted => remove_folder("/home/ann/.local")
+      }
+
+      window.type_text("s")
+    }
+
+    expect quit(window) == 0 and saved_passes() == 1
+    expect saved_progress().last_counted.values() == [3]
   })
 }
