@@ -26,5 +26,6 @@
 - If the progress file can't be read, the program says so and exits with 1, leaving the file alone.
 - If a save fails, the screen says so, practice goes on, and it's tried again every 5 seconds and on quitting, when a failure exits with 1.
 - The progress file grows by about 40 bytes for each session that counts an exercise.
-- If the file is deleted during a session, the next save writes it again. If it's replaced, as by an older copy, the next save adds to that, and puts back the passes that the session knows of, so no lesson closes. Which cases need practice is then taken from the copy.
+- The folder of a `--progress` file has to exist, or saves fail until it does.
+- If the file or the program's own folder is deleted during a session, the next save writes it again. If it's replaced, as by an older copy, the next save adds to that, and puts back the passes that the session knows of, so no lesson closes. Which cases need practice is then taken from the copy.
 - The cursor is in view, once a slide has ended, in any window of at least 20 columns by 8 rows.

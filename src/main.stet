@@ -8,10 +8,10 @@ import terminal
 import uuid
 import extra/term_ui as ui
 import ./app { App }
-import ./storage
+import ./storage { Place }
 import ./view { Screen }
 
-claim never uses files except [storage.default_path, storage.load, storage.save]
+claim never uses files except [storage.default_place, storage.load, storage.save]
 
 // Practice rebalancing AVL trees by hand.
 data Options {
@@ -29,7 +29,7 @@ const retry_delay = 5s
 
 type Failure { message: LogLine }
 
-fn save(path: Path, edit app: App) {
+fn save(place: Place, edit app: App) {
   // An exercise waits to be saved until a save has succeeded.
   claim if fails { identical(app, old app) } else { app.unsaved.is_empty() }
   claim if succeeds and not (old app).unsaved.is_empty() {
@@ -39,24 +39,24 @@ fn save(path: Path, edit app: App) {
   }
 
   if app.unsaved.is_empty() { return }
-  app.mark_saved(storage.save(path, app.progress, app.unsaved))
+  app.mark_saved(storage.save(place, app.progress, app.unsaved))
 }
 
 // Practice goes on after a failure, and the save is tried again.
-fn autosave(path: Path, edit state: Screen) {
+fn autosave(place: Place, edit state: Screen) {
   delay = if state.save_error is none { save_delay } else { retry_delay }
   if not state.app.unsaved.is_empty() and ui.every("save after {delay}", delay) {
     state.save_error = none
-    save(path, edit state.app) catch e { state.save_error = "{e}" }
+    save(place, edit state.app) catch e { state.save_error = "{e}" }
   }
 }
 
 // Takes over the terminal, runs the view until it ends, and then puts the terminal back.
-fn run_on_screen(path: Path, edit state: Screen) -> ui.Ending {
+fn run_on_screen(place: Place, edit state: Screen) -> ui.Ending {
   (ending, received) = terminal.full_screen(time_to_stop, screen => with ScreenIo = screen.io() {
     ui.run(edit state, (edit draft, edit provider) => with ui.View = edit provider {
       view.show(edit draft)
-      autosave(path, edit draft)
+      autosave(place, edit draft)
     })
   })
 
@@ -66,26 +66,26 @@ fn run_on_screen(path: Path, edit state: Screen) -> ui.Ending {
 }
 
 fn practice(options: Options) -> ui.Ending {
-  path = progress_path(options) catch e {
+  place = progress_place(options) catch e {
     fail Failure { message: "can't find a place to keep progress: {e}" }
   }
 
-  progress = storage.load(path) catch e {
-    fail Failure { message: "can't read the progress in {path.display()}: {e}" }
+  progress = storage.load(place.file) catch e {
+    fail Failure { message: "can't read the progress in {place.file.display()}: {e}" }
   }
 
   seed = options.seed else Random.bytes(8).load_le64(0)
   var state = Screen { app: App.new(progress, seed, uuid.v4(Random.bytes(16))) }
-  ending = run_on_screen(path, edit state) catch e {
+  ending = run_on_screen(place, edit state) catch e {
     fail Failure { message: "can't use the terminal: {e}" }
   }
 
-  save(path, edit state.app) catch e { fail Failure { message: "can't save progress: {e}" } }
+  save(place, edit state.app) catch e { fail Failure { message: "can't save progress: {e}" } }
   ending
 }
 
-fn progress_path(options: Options) -> Path {
-  if options.progress is some(file) { file.path() } else { storage.default_path() }
+fn progress_place(options: Options) -> Place {
+  if options.progress is some(file) { Place { file: file.path() } } else { storage.default_place() }
 }
 
 fn main() -> u8 {
