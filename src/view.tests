@@ -53,6 +53,27 @@ fn Player.follow_hint(edit self) -> Text {
   @press(keys)
 }
 
+// A student who has just been given one of the largest trees, which has 32 nodes.
+fn Player.with_largest(size: (Int, Int)) -> Player {
+  var seed: u64 = 0
+  while App.new(graduate(), seed, uuid.nil).attempt.exercise.case != :three_repairs { seed += 1 }
+  Player.new(graduate(), seed, size)
+}
+
+// Makes a chain that runs down through these sides, and goes back up to the root.
+fn Player.tangle(edit self, sides: [Side]) {
+  for side in sides {
+    for _ in 0..32 { @screen.app.run(:rotate(side)) }
+    @screen.app.run(:walk_down(side))
+  }
+
+  for _ in sides { @screen.app.run(:walk_up) }
+}
+
+fn zigzag(steps: Size) -> List<Side> {
+  List.filled_by(steps, at => if at % 2 == 0 { Side.right } else { Side.left })
+}
+
 test "an exercise is shown, hinted at and solved" {
   var player = Player.new(Progress {}, 3)
   first = player.press("")
@@ -187,20 +208,12 @@ test "after any keys, the heights, the red nodes and the hint are those of the t
 }
 
 test "the keys for the longest walk that a hint can need all show on 80 by 24" {
-  var seed: u64 = 0
-  while App.new(graduate(), seed, uuid.nil).attempt.exercise.case != :three_repairs { seed += 1 }
-  var player = Player.new(graduate(), seed)
+  var player = Player.with_largest((80, 24))
 
-  // This makes a zigzag of all the nodes, whose keys have no runs to shorten, and goes back up.
-  for _ in 0..16 {
-    for side in [Side.right, Side.left] {
-      for _ in 0..32 { player.screen.app.run(:rotate(side)) }
-      player.screen.app.run(:walk_down(side))
-    }
-  }
-
+  // The keys for a zigzag of all the nodes have no runs to shorten.
+  player.tangle(zigzag(32))
   tangled = player.screen.app.attempt.position.tree
-  expect tangled.height() == 32 and player.press("↑".repeat(32) + "h").contains("→ ← ".repeat(8))
+  expect tangled.height() == 32 and player.press("h").contains("→ ← ".repeat(8))
 
   _ = player.follow_hint()
   hint = hint_for(tangled) else panic("there's no hint")
@@ -239,4 +252,19 @@ test "the cursor stays in view on a small screen" (
     value = player.screen.app.attempt.position.selected().value() else panic("no node")
     expect screen.contains("[{value}]")
   }
+}
+
+test "each red node of a long chain has its !, or is counted as out of view" {
+  var player = Player.with_largest((80, 24))
+  player.tangle(List.filled(32, Side.right))
+  screen = player.press("")
+  expect screen.contains("30 nodes are red.") and screen.count("!") == 7
+  expect screen.contains("↓ 25 more (23 red)")
+}
+
+test "a narrow window has room to count all that's out of view" {
+  var player = Player.with_largest((20, 24))
+  player.tangle(List.filled(32, Side.right))
+  screen = player.press("→".repeat(15))
+  expect screen.count("!") == 6 and screen.contains("↑↓26 more (24 red)")
 }
