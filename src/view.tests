@@ -268,3 +268,36 @@ test "a narrow window has room to count all that's out of view" {
   screen = player.press("→".repeat(15))
   expect screen.count("!") == 6 and screen.contains("↑↓26 more (24 red)")
 }
+
+// The numbers before this word, on the line that says what's out of view.
+fn out_of_view(screen: Str, word: Str) -> Int {
+  line = screen.lines().first_where(line => line.contains(" more") and not line.contains("."))
+    else return 0
+  words = line.replace("(", "").replace(")", "").words().list()
+  var total = 0
+  for at in 1..words.size {
+    if words[at] != word { continue }
+    digits = words[at - 1].char_list().filter(char => char.is_digit()).map(char => "{char}")
+    total += digits.join("").to_int() else panic("there's no number")
+  }
+
+  total
+}
+
+test "in any window, each node is either drawn with its height and its !, or counted" (
+  sides: List<Side>,
+  steps_down: u8,
+  columns: u8,
+  rows: u8,
+) {
+  set_time_limit(120s)
+  var player = Player.with_largest((20 + Int(columns) % 70, 10 + Int(rows) % 20))
+  player.tangle(sides.first_items(32))
+  screen = player.press("↓".repeat(Int(steps_down) % 32))
+  (nodes, shown) = (nodes_of(player.screen.app.attempt.position, none), read_nodes(player.frame()))
+  expect shown.all(node => nodes.has(node))
+
+  hidden = nodes.filter(node => not shown.has(node))
+  expect out_of_view(screen, "more") == hidden.size
+  expect out_of_view(screen, "red") == hidden.count(node => node.is_painted_red)
+}
