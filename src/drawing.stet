@@ -18,8 +18,9 @@ pub fn draw_tree(edit frame: Frame, spots: [Spot], marks: Marks) {
     draw_branch(edit frame, parent, spot)
   }
 
-  for spot in spots { draw_height(edit frame, spot) }
-  for spot in spots { draw_node(edit frame, spot, marks) }
+  in_view = spots.filter(spot => edge_passed(spot, marks, frame.columns, frame.rows) is none)
+  for spot in in_view { draw_height(edit frame, spot) }
+  for spot in in_view { draw_node(edit frame, spot, marks) }
 }
 
 fn draw_branch(edit frame: Frame, parent: Spot, child: Spot) {
@@ -51,25 +52,33 @@ fn draw_node(edit frame: Frame, spot: Spot, marks: Marks) {
   if spot.value == marks.hinted { frame.put(spot.column, spot.row - 1, "▼", hint_style) }
 }
 
-// Says how many nodes are off each edge of a frame of this size, as in "↓ 5 more (2 red)".
-pub fn describe_hidden(spots: [Spot], columns: Int, rows: Int) -> Text {
-  var parts = List<Text>()
+// Says how many nodes are off each edge of a frame of this size, as in "↓ 5 more (2 red)". If
+// that's too long for the frame, the edges share one count.
+pub fn describe_hidden(spots: [Spot], marks: Marks, columns: Int, rows: Int) -> Text {
+  var parts = List<Text>(), arrows = "", all_hidden = List<Spot>()
   for arrow in ["↑", "↓", "←", "→"] {
-    hidden = spots.filter(spot => edge_passed(spot, columns, rows) == arrow)
-    reds = hidden.count(spot => spot.is_red)
-    if reds > 0 {
-      parts.push("{arrow} {hidden.size} more ({reds} red)")
-    } else if hidden.size > 0 {
-      parts.push("{arrow} {hidden.size} more")
-    }
+    hidden = spots.filter(spot => edge_passed(spot, marks, columns, rows) == arrow)
+    if hidden.is_empty() { continue }
+    parts.push("{arrow} {describe_count(hidden)}")
+    arrows.add(arrow)
+    all_hidden.extend(hidden)
   }
 
-  parts.join("   ")
+  line = parts.join("   ")
+  if tui.display_width(line) <= columns { line } else { "{arrows}{describe_count(all_hidden)}" }
 }
 
-fn edge_passed(spot: Spot, columns: Int, rows: Int) -> Str? {
+fn describe_count(hidden: [Spot]) -> Text {
+  reds = hidden.count(spot => spot.is_red)
+  if reds > 0 { "{hidden.size} more ({reds} red)" } else { "{hidden.size} more" }
+}
+
+// A node is out of view unless all of it fits, since its height and its ! say whether it's red.
+// The selected one is shown even if there's no row for those.
+fn edge_passed(spot: Spot, marks: Marks, columns: Int, rows: Int) -> Str? {
+  last_row = if spot.value == marks.selected { spot.row } else { spot.row + 1 }
   if spot.row < 0 { return "↑" }
-  if spot.row >= rows { return "↓" }
-  if spot.column < 1 { return "←" }
-  if spot.column >= columns { "→" } else { none }
+  if last_row >= rows { return "↓" }
+  if spot.column - 2 < 0 { return "←" }
+  if spot.column + 1 >= columns { "→" } else { none }
 }

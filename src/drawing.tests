@@ -71,5 +71,5 @@ test "a long chain scrolls, and says what's out of view" {
   expect paint(chain, cursor, 80, 16).text().contains("[25]")
 
   spots = arrange(Position { tree: chain, cursor }, Room { columns: 80, rows: 16, usual_height: 7 })
-  expect describe_hidden(spots, 80, 16) == "↑ 11 more (11 red)   ↓ 13 more (11 red)"
+  expect describe_hidden(spots, Marks {}, 80, 16) == "↑ 11 more (11 red)   ↓ 13 more (11 red)"
 }

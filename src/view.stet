@@ -124,12 +124,12 @@ fn draw_board(edit frame: Frame, screen: Screen, now: Duration) {
     usual_height: screen.app.attempt.exercise.broken.height(),
   }
 
-  spots = screen.spots(room, now)
+  (spots, marks) = (screen.spots(room, now), screen.marks())
 
   var board = Frame.new((room.columns, room.rows))
-  drawing.draw_tree(edit board, spots, screen.marks())
+  drawing.draw_tree(edit board, spots, marks)
   frame.put_frame(0, 0, board)
-  frame.put(0, room.rows, drawing.describe_hidden(spots, room.columns, room.rows), bold)
+  frame.put(0, room.rows, drawing.describe_hidden(spots, marks, room.columns, room.rows), bold)
 }
 
 fn Screen.spots(self, room: Room, now: Duration) -> List<Spot> {
