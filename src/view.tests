@@ -301,3 +301,9 @@ test "in any window, each node is either drawn with its height and its !, or cou
   expect out_of_view(screen, "more") == hidden.size
   expect out_of_view(screen, "red") == hidden.count(node => node.is_painted_red)
 }
+
+test "a hint's rotation and keys come before its reason on a small screen" {
+  var player = Player.new(Progress {}, 3, (20, 8))
+  screen = player.press("h").words().list().join(" ")
+  expect screen.contains("Hint: rotate left at 62. Press → → l")
+}
