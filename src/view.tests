@@ -307,3 +307,28 @@ test "a hint's rotation and keys come before its reason on a small screen" {
   screen = player.press("h").words().list().join(" ")
   expect screen.contains("Hint: rotate left at 62. Press → → l")
 }
+
+test "in any window, pressing the next key that a hint shows leads to its rotation" (
+  sides: List<Side>,
+  columns: u8,
+  rows: u8,
+  has_save_failed: Bool,
+) {
+  set_time_limit(120s)
+  var player = Player.with_largest((20 + Int(columns) % 70, 8 + Int(rows) % 20))
+  player.screen.save_error = if has_save_failed { "the disk is full" } else { none }
+  player.tangle(sides.first_items(32))
+  tangled = player.screen.app.attempt.position.tree
+  move = hint_for(tangled)?.move else return
+  target = tangled.at(move.route).value() else panic("no node")
+
+  var screen = player.press("h")
+  for _ in 0..=move.route.size {
+    instruction = "Hint: rotate {move.direction.name} at {target}. Press "
+    keys = screen.words().list().join(" ").cut_text(instruction).1
+    expect keys is not none
+    screen = player.tap("{keys?.char_list().first() else panic("there are no keys")}")
+  }
+
+  expect tangled.rotated(move.route, move.direction) == player.screen.app.attempt.position.tree
+}
