@@ -29,4 +29,5 @@
 - The folder of a `--progress` file has to exist, or saves fail until it does.
 - If the file or the program's own folder is deleted during a session, the next save writes it again. If it's replaced, as by an older copy, the next save adds to that, and puts back the passes that the session knows of, so no lesson closes. Which cases need practice is then taken from the copy.
 - The cursor is in view, once a slide has ended, in any window of at least 20 columns by 8 rows. Below 10 rows, or 11 while saves are failing, there may be no room for its height and its `!`.
-- Any other node is drawn whole, with its height, or else is counted as out of view.
+- In such a window a hint shows its rotation and at least its next key. Its reason is cut first, and then its later keys, which appear as the student walks.
+- Any node but the selected one is drawn whole, with its height, or else is counted as out of view.

@@ -171,14 +171,20 @@ fn cursor_line(app: App) {
 fn advice(app: App) {
   attempt = app.attempt
   if attempt.hint() is some(hint) {
-    ui.text(coach.instruct(hint, attempt.position), style: hint_style)
-    ui.text(coach.explain(hint, attempt.position.tree))
+    instruction = coach.instruct(hint, attempt.position)
+    two_paragraphs(instruction, hint_style, coach.explain(hint, attempt.position.tree))
   } else if attempt.is_solved() and app.verdict is some(verdict) {
-    ui.text(coach.sum_up(attempt), style: success_style)
-    ui.text(coach.look_ahead(verdict, attempt.exercise.case))
+    outlook = coach.look_ahead(verdict, attempt.exercise.case)
+    two_paragraphs(coach.sum_up(attempt), success_style, outlook)
   } else {
     ui.text(coach.tip(app.progress.lesson()))
   }
+}
+
+// They're one element, which is cut from the end if it's short of rows. Two would each be cut, and
+// the first is the one that says what to press.
+fn two_paragraphs(first: Str, style: Style, second: Str) {
+  ui.styled_text([Run { text: "{first}\n", style }, Run { text: second }])
 }
 
 fn key_line(columns: Int) {
