@@ -1,5 +1,6 @@
 // Whole sessions of the real program, on a simulated machine with a disk and terminals.
 import json
+import system
 import tasks
 import unix { SignalKind }
 import extra/tui
@@ -306,5 +307,15 @@ test "whatever is taken away between exercises, the session ends with what it kn
 
     expect quit(window) == 0 and saved_passes() == 1
     expect saved_progress().last_counted.values() == [3]
+  })
+}
+
+test "the screen says why a save failed" with scenarios {
+  on_a_machine(() => {
+    window = open_window()
+    main_host().edit_disk(disk => disk.free_bytes = 0)
+    window.type_text(repair)
+    wait_for(window, "Progress isn't saved")
+    expect screen(window).contains("{system.FsError.full}")
   })
 }
