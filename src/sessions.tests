@@ -319,3 +319,21 @@ test "the screen says why a save failed" with scenarios {
     expect screen(window).contains("{system.FsError.full}")
   })
 }
+
+test "whatever stops a save, its whole reason fits on 80 columns" with scenarios {
+  reason = each(system.FsError.full, system.FsError.denied, system.FsError.is_folder)
+  long_name = "{"a-long-name-".repeat(8)}.json"
+  path = each(file, long_name[..])
+  on_a_machine(() => {
+    window = open_window(if path == file { "--seed 3" } else { "--seed 3 --progress {path}" })
+    main_host().edit_disk(disk => match reason {
+      :full => disk.free_bytes = 0
+      :denied => disk.denied = [path]
+      else => disk.folders[path] = true
+    })
+
+    window.type_text(repair)
+    wait_for(window, "Progress isn't saved")
+    expect screen(window).contains("{reason}")
+  })
+}
