@@ -47,7 +47,10 @@ fn autosave(place: Place, edit state: Screen) {
   delay = if state.save_error is none { save_delay } else { retry_delay }
   if not state.app.unsaved.is_empty() and ui.every("save after {delay}", delay) {
     state.save_error = none
-    save(place, edit state.app) catch e { state.save_error = "{e}" }
+    save(place, edit state.app) catch e {
+      // The path would push the reason off the screen. It's printed if the last save fails too.
+      state.save_error = if e is io.Error(failure) { "{failure.reason}" } else { "{e}" }
+    }
   }
 }
 
