@@ -133,6 +133,16 @@ pub fn App.run(edit self, command: Command) {
     @attempt.position == earlier
   }
 
+  // A command that's refused leaves the student's work as it was.
+  claim if @refusal is not none { @attempt == before }
+
+  // Only a rotation or a hint counts against the student, and nothing takes either back.
+  claim if not moves_on {
+    @attempt.rotations
+        == before.rotations + if command is :rotate(_) and @refusal is none { 1 } else { 0 }
+      and @attempt.has_had_hint == (before.has_had_hint or (command is :hint and @refusal is none))
+  }
+
   // As soon as no node is red, the repair is accepted.
   claim if is_avl(@attempt.position.tree) { @verdict is not none }
 
