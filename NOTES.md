@@ -2,7 +2,9 @@
 
 ## Open questions about the spec
 - **What is a fumble?** The spec doesn't say. Here it's asking for a hint, skipping, or making more rotations than the textbook does, counting those that were undone. A long way round is still accepted and still counts toward the next lesson, but its case comes around more often.
-- **More often than what?** Here it's more often than if the exercise had been solved cleanly. The chance on the progress page can still fall after a long way round that opens a lesson, since the new cases then share the draw.
+- **More often than what?** Here it's more often than if the exercise had been solved cleanly. The chance on the progress page can still fall after a long way round that opens a lesson, since the new cases then share the draw. It can go from 86% to 48%, while the screen says "You'll see more of those."
+- **Is giving up by quitting a fumble?** Here it isn't, even after a hint or extra rotations, so a student who quits when stuck doesn't get that case more often. It could count as a skip.
+- **Who wins, when the file has fewer passes than a running session?** Here it's the session, so that no lesson closes. To go back to an older copy, or to start over, the student has to quit first.
 
 ## Rules that must always hold
 1. My rotations and undos never lose a value or change the sorted order.
@@ -23,8 +25,8 @@
 - Deleting a node with two children moves its successor up.
 - An exercise for which the textbook takes several rotations can never be solved in one.
 - A mastered case has a weight of 1, one that's being learned 6, and a fumbled one 9 to 18. A fumble takes two clean solves to work off, and no run of fumbles takes more than four.
-- If the progress file can't be read, the program says so and exits with 1, leaving the file alone.
-- If a save fails, the screen says so, practice goes on, and it's tried again every 5 seconds and on quitting, when a failure exits with 1.
+- If the progress file can't be read, the program says so and exits with 1, leaving the file alone. That includes an empty file, and a `progress.json` that's a link out of its folder. The folder itself may be a link.
+- If a save fails, the screen says why, practice goes on, and it's tried again every 5 seconds and on quitting, when a failure exits with 1.
 - The progress file grows by about 40 bytes for each session that counts an exercise.
 - The folder of a `--progress` file has to exist, or saves fail until it does.
 - If the file or the program's own folder is deleted during a session, the next save writes it again. If it's replaced, as by an older copy, the next save adds to that, and puts back the passes that the session knows of, so no lesson closes. Which cases need practice is then taken from the copy.
