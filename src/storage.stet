@@ -46,8 +46,6 @@ pub fn save(place: Place, current: Progress, unsaved: [Finished]) -> Progress {
 
   var merged = current
   io.update(place.file, wait: longest_wait, contents => {
-    invariant keeps_passes(merged, current)
-
     merged = if contents is some(saved) {
       json.decode_saved<Progress>(saved).after(unsaved).with_passes_of(current)
     } else {

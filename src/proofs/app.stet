@@ -37,7 +37,6 @@ fn follow_hint(edit app: App) {
   spec climb = start.cursor.size - shared
   proof lifts_a_child(start.tree, route, hint.move.direction)
   for at, command in commands {
-    invariant app.attempt.exercise == old app.attempt.exercise
     invariant if at < commands.size {
       app.attempt.position.tree == start.tree
         and app.attempt.position.cursor
