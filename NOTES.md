@@ -1,10 +1,7 @@
 # Notes
 
 ## Open questions about the spec
-- **What is a fumble?** The spec doesn't say. Here it's asking for a hint, skipping, or making more rotations than the textbook does, counting those that were undone. A long way round is still accepted and still counts toward the next lesson, but its case comes around more often.
-- **More often than what?** Here it's more often than if the exercise had been solved cleanly. The chance on the progress page can still fall after a long way round that opens a lesson, since the new cases then share the draw. It can go from 86% to 48%, while the screen says "You'll see more of those."
-- **Is giving up by quitting a fumble?** Here it isn't, even after a hint or extra rotations, so a student who quits when stuck doesn't get that case more often. It could count as a skip.
-- **Who wins, when the file has fewer passes than a running session?** Here it's the session, so that no lesson closes. To go back to an older copy, or to start over, the student has to quit first.
+- **Which step is named, if my tree leaves the textbook's, rejoins it and leaves it again?** Here it's the first of all, as the ticket's words have it, though only the later one explains the tree at the end.
 
 ## Rules that must always hold
 1. My rotations and undos never lose a value or change the sorted order.
@@ -15,12 +12,17 @@
 6. I can always see the node that I'm on, however lopsided the tree is.
 7. My saved progress isn't lost to a crash, a second window or a file that the program can't read.
 8. Each exercise that I finish or skip counts once, under its own case, even if its save has to be tried again.
+9. I'm told that my tree is the textbook's exactly when it is, for one step and for the whole list.
+10. After each step, my tree holds exactly the values that my list leaves, in order.
+11. Working my own steps, or looking at the textbook's tree, never changes my saved progress.
 
 ## Other rules that a student would notice
-- A new exercise shows the balanced tree for a second before the change. A key ends that pause, and acts on the changed tree.
+- A fumble is asking for a hint, skipping, or making more rotations than the textbook does, counting those that were undone. A long way round still counts toward the next lesson. Neither a different tree from the textbook's nor a look at it is a fumble.
+- A fumbled case comes around more often than if it had been solved cleanly. Its chance on the progress page can still fall if the repair opens a lesson, since the new cases then share the draw.
+- A new exercise or step shows the balanced tree for a second before the change. A key ends that pause, and acts on the changed tree.
 - After a rotation the cursor keeps its place, so it's on the node that was lifted. Undo puts it back where the rotation was made.
 - A balanced tree can't be rotated further. The student may undo and try another way, but only the first result counts.
-- Quitting partway through an exercise counts as nothing, and the next session starts with a new one.
+- Quitting partway through an exercise counts as nothing, even after a hint or extra rotations, and the next session starts with a new one.
 - Hints work from the bottom up, as the textbook does, and aren't always the shortest way out of a tangle.
 - Deleting a node with two children moves its successor up.
 - An exercise for which the textbook takes several rotations can never be solved in one.
@@ -29,7 +31,14 @@
 - If a save fails, the screen says why, practice goes on, and it's tried again every 5 seconds and on quitting, when a failure exits with 1.
 - The progress file grows by about 40 bytes for each session that counts an exercise.
 - The folder of a `--progress` file has to exist, or saves fail until it does.
-- If the file or the program's own folder is deleted during a session, the next save writes it again. If it's replaced, as by an older copy, the next save adds to that, and puts back the passes that the session knows of, so no lesson closes. Which cases need practice is then taken from the copy.
+- If the file or the program's own folder is deleted during a session, the next save writes it again. If it's replaced, as by an older copy, the next save adds to that, and puts back the passes that the session knows of, so no lesson closes. Which cases need practice is then taken from the copy. To go back to an older copy, or to start over, the student has to quit first.
 - The cursor is in view, once a slide has ended, in any window of at least 20 columns by 8 rows. Below 10 rows, or 11 while saves are failing, there may be no room for its height and its `!`.
 - In such a window a hint shows its rotation and at least its next key. Its reason is cut first, and then its later keys, which appear as the student walks.
 - Any node but the selected one is drawn whole, with its height, or else is counted as out of view.
+- The textbook's tree comes from the tree as the change left it: the lowest red node is repaired, with two rotations for a zigzag and otherwise one, until none is red.
+- `t` opens the textbook's tree with the cursor on its root. After the last step it still shows that step's tree, and not the one for the whole list.
+- In a list, any run of spaces and commas is one separator, and nothing else is, not even a tab. `007` is 7, but `0007`, `+7` and `D7` are malformed.
+- `--from` is checked before `--steps`, and a list's length before its items. `--seed` and `--progress` are ignored beside `--steps`, but still have to be well formed.
+- A step's count of rotations includes those that were undone, as in a lesson. `s` sets it to the textbook's count, and leaves the cursor where the last rotation was made.
+- The tree that counts for a step is the one that the student goes on from. Until the tree is balanced Enter is refused, even if it was balanced before an undo.
+- What a repair's messages say shows whole in 80 by 24.
