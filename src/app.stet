@@ -4,10 +4,10 @@ part proofs/app
 import random { Rng }
 import uuid { Uuid }
 import ./attempt { Attempt, Outcome, Refusal, only_walked }
-import ./exercises
+import ./exercises { Exercise }
 import ./hints { followed, hint_for, textbook_repair }
 import ./progress { Finished, Progress, are_numbered_in_order, is_recorded, keeps_passes }
-import ./syllabus { Lesson }
+import ./syllabus { Case, Lesson }
 import ./tree { Move, Side, is_avl, lifts_a_child, on_the_way, rotation, subtree }
 
 pub type Command =
@@ -42,6 +42,8 @@ pub data Verdict { outcome: Outcome, opened: Lesson? }
 
 pub type App {
   pub readonly progress: Progress,
+  // The exercise that's under way.
+  pub readonly case: Case,
   pub readonly attempt: Attempt,
   // It stays if the student undoes the repair to try another way, so that it isn't counted twice.
   pub readonly verdict: Verdict? = none,
@@ -53,6 +55,7 @@ pub type App {
   pub readonly session: Uuid,
   rng: Rng,
 }
+  claim not is_avl(@attempt.problem.changed)
   claim are_numbered_in_order(@unsaved)
   claim every finished in @unsaved {
     finished.session == @session and @progress.has_counted(finished)
@@ -65,30 +68,30 @@ pub type App {
     }
   }
 
-spec fn is_untouched(attempt: Attempt) -> Bool { attempt == Attempt.new(attempt.exercise) }
+spec fn is_untouched(attempt: Attempt) -> Bool { attempt == Attempt.new(attempt.problem) }
 
 pub fn App.new(take progress: Progress, seed: u64, session: Uuid) -> App {
   claim is_untouched(result.attempt) and result.verdict is none and result.unsaved.is_empty()
-  claim result.progress == progress and progress.is_open(result.attempt.exercise.case.lesson)
+  claim result.progress == progress and progress.is_open(result.case.lesson)
 
   var rng = random.new(seed)
-  attempt = draw_exercise(progress, edit rng)
-  App { progress, attempt, session, rng }
+  exercise = draw_exercise(progress, edit rng)
+  App { progress, case: exercise.case, attempt: Attempt.new(exercise.problem), session, rng }
 }
 
-fn draw_exercise(progress: Progress, edit rng: Rng) -> Attempt {
+fn draw_exercise(progress: Progress, edit rng: Rng) -> Exercise {
   claim any Progress.choose_case(drawn_from, _) returned case {
-    identical(drawn_from, progress) and result.exercise.case == case
+    identical(drawn_from, progress) and result.case == case
   }
 
   case = progress.choose_case(edit rng)
-  Attempt.new(exercises.generate(case, edit rng))
+  exercises.generate(case, edit rng)
 }
 
 // The exercise that was under way is in the progress, and is waiting to be saved under a new
 // number.
 spec fn has_one_more(after: App, before: App, outcome: Outcome) -> Bool {
-  case = before.attempt.exercise.case
+  case = before.case
   last = after.unsaved.last() else return false
   is_recorded(after.progress, before.progress, case, outcome)
     and after.unsaved == before.unsaved + [last]
@@ -151,9 +154,9 @@ pub fn App.run(edit self, command: Command) {
     is_untouched(@attempt)
       and @verdict is none
       and @refusal is none
-      and @progress.is_open(@attempt.exercise.case.lesson)
+      and @progress.is_open(@case.lesson)
   } else {
-    @attempt.exercise == before.exercise
+    @attempt.problem == before.problem and @case == old @case
   }
 
   // An exercise counts when it's first balanced or skipped, under its own case, and never again.
@@ -179,7 +182,7 @@ pub fn App.run(edit self, command: Command) {
 // Takes the progress that was saved, which may include another window's.
 pub fn App.mark_saved(edit self, take saved: Progress) {
   proved require keeps_passes(saved, @progress)
-  claim @attempt == old @attempt and @verdict == old @verdict
+  claim @case == old @case and @attempt == old @attempt and @verdict == old @verdict
 
   @progress = saved
   @unsaved.clear()
@@ -201,11 +204,13 @@ fn App.carry_out(edit self, command: Command) {
 fn App.move_on(edit self) {
   // The result that has just been counted is in the weights that the next exercise is drawn by.
   claim any draw_exercise(drawn_from, _) returned drawn {
-    identical(drawn_from, @progress) and @attempt == drawn
+    identical(drawn_from, @progress) and @case == drawn.case and @attempt.problem == drawn.problem
   }
 
   @count_exercise()
-  @attempt = draw_exercise(@progress, edit @rng)
+  exercise = draw_exercise(@progress, edit @rng)
+  @case = exercise.case
+  @attempt = Attempt.new(exercise.problem)
   @verdict = none
 }
 
@@ -213,7 +218,7 @@ fn App.count_exercise(edit self) {
   if @verdict is not none { return }
   (outcome, lesson_before) = (@attempt.outcome(), @progress.lesson())
   number = @progress.last_number(@session) + 1
-  finished = Finished { session: @session, number, case: @attempt.exercise.case, outcome }
+  finished = Finished { session: @session, number, case: @case, outcome }
   @progress.count(finished)
   @unsaved.push(finished)
   lesson = @progress.lesson()

@@ -3,7 +3,7 @@ import ./syllabus { Case }
 
 test "a repair is counted once, even if it's undone and made again" {
   var app = App.new(Progress {}, 1, uuid.nil)
-  case = app.attempt.exercise.case
+  case = app.case
   solve(edit app)
   app.run(:undo)
   solve(edit app)
@@ -14,7 +14,7 @@ test "a repair is counted once, even if it's undone and made again" {
 
 test "a hint or a skip after the repair doesn't make it a fumble" {
   var app = App.new(Progress {}, 1, uuid.nil)
-  case = app.attempt.exercise.case
+  case = app.case
   solve(edit app)
   for command in [Command.undo, :hint, :skip] { app.run(command) }
   expect app.progress.standing(case) == progress.Standing { passes: 1, trouble: 0 }
@@ -22,12 +22,12 @@ test "a hint or a skip after the repair doesn't make it a fumble" {
 
 test "only a skip leaves an unsolved exercise, and it's a fumble" {
   var app = App.new(Progress {}, 1, uuid.nil)
-  exercise = app.attempt.exercise
+  (case, problem) = (app.case, app.attempt.problem)
   app.run(:next)
-  expect app.refusal == :not_balanced and app.attempt.exercise == exercise
+  expect app.refusal == :not_balanced and app.attempt.problem == problem
   app.run(:skip)
-  expect app.refusal is none and app.attempt.exercise != exercise
-  expect app.progress.standing(exercise.case).trouble > 0
+  expect app.refusal is none and app.attempt.problem != problem
+  expect app.progress.standing(case).trouble > 0
 }
 
 test "a student who makes no mistakes meets every lesson in order, and learns every case" {

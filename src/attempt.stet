@@ -1,6 +1,6 @@
-// A student's work on one exercise: walking, rotating, undoing and asking for hints.
-import ./exercises { Exercise }
+// A student's work on one problem: walking, rotating, undoing and asking for hints.
 import ./hints { Hint, hint_for }
+import ./problems { Problem }
 import ./tree {
   Side, Tree, in_order, is_avl, is_search_tree, levels, lifts_a_child, on_the_way, one_step_down,
   rotation, subtree,
@@ -29,7 +29,7 @@ pub type Outcome =
   | skipped
 
 pub type Attempt {
-  pub readonly exercise: Exercise,
+  pub readonly problem: Problem,
   pub readonly position: Position,
   // The position before each rotation that hasn't been undone.
   pub readonly history: List<Position> = [],
@@ -38,15 +38,15 @@ pub type Attempt {
   pub readonly has_had_hint: Bool = false,
   pub readonly shows_hint: Bool = false,
 }
-  // Whatever the student does, the tree has the exercise's values, in the same order.
-  claim in_order(@position.tree) == in_order(@exercise.broken)
-  claim every earlier in @history { in_order(earlier.tree) == in_order(@exercise.broken) }
+  // Whatever the student does, the tree has the problem's values, in the same order.
+  claim in_order(@position.tree) == in_order(@problem.changed)
+  claim every earlier in @history { in_order(earlier.tree) == in_order(@problem.changed) }
   claim is_search_tree(@position.tree)
   // The cursor is on a node, and so is every cursor that an undo could bring back.
   claim is_on_a_node(@position) and every earlier in @history { is_on_a_node(earlier) }
   // Nothing takes back a hint or a rotation, so a fumble can't be hidden.
   claim every method {
-    @exercise == old @exercise
+    @problem == old @problem
       and @rotations >= old @rotations
       and (@has_had_hint or not old @has_had_hint)
   }
@@ -60,17 +60,17 @@ pub spec fn is_on_a_node(position: Position) -> Bool {
 pub spec fn only_walked(after: Attempt, before: Attempt) -> Bool {
   after.position.tree == before.position.tree
     and after.history == before.history
-    and after.exercise == before.exercise
+    and after.problem == before.problem
     and after.rotations == before.rotations
     and after.has_had_hint == before.has_had_hint
     and after.shows_hint == before.shows_hint
 }
 
-pub fn Attempt.new(take exercise: Exercise) -> Attempt {
-  claim result.exercise == exercise and result.position.tree == exercise.broken
+pub fn Attempt.new(take problem: Problem) -> Attempt {
+  claim result.problem == problem and result.position.tree == problem.changed
   claim result.history.is_empty() and result.rotations == 0 and not result.has_had_hint
 
-  Attempt { position: Position { tree: exercise.broken, cursor: [] }, exercise }
+  Attempt { position: Position { tree: problem.changed, cursor: [] }, problem }
 }
 
 // The subtree under the cursor.
@@ -184,10 +184,10 @@ pub fn Attempt.hint(self) -> Hint? {
 pub fn Attempt.outcome(self) -> Outcome {
   spec is_unaided = is_avl(@position.tree) and not @has_had_hint
   claim (result is :skipped) == not is_avl(@position.tree)
-  claim (result is :clean) == (is_unaided and @rotations <= @exercise.par)
-  claim (result is :roundabout) == (is_unaided and @rotations > @exercise.par)
+  claim (result is :clean) == (is_unaided and @rotations <= @problem.par())
+  claim (result is :roundabout) == (is_unaided and @rotations > @problem.par())
 
   if not @is_solved() { return :skipped }
   if @has_had_hint { return :hinted }
-  if @rotations > @exercise.par { :roundabout } else { :clean }
+  if @rotations > @problem.par() { :roundabout } else { :clean }
 }

@@ -1,10 +1,11 @@
 import random
 import ./exercises { exercise_from, generate }
 import ./helpers { sketch, tree_of }
+import ./problems { Change }
 import ./syllabus { Case }
 
-fn attempt_at(values: [Int], change: exercises.Change) -> Attempt {
-  Attempt.new(exercise_from(tree_of(values), change) else panic("that isn't an exercise"))
+fn attempt_at(values: [Int], change: Change) -> Attempt {
+  Attempt.new(exercise_from(tree_of(values), change)?.problem else panic("that isn't an exercise"))
 }
 
 fn zigzag() -> Attempt { attempt_at([30, 10], :insert(20)) }
@@ -79,7 +80,7 @@ test "after any steps the cursor is on a node, and the hints lead out" (
   steps: List<Step>,
 ) {
   var rng = random.new(seed)
-  var attempt = Attempt.new(generate(case, edit rng))
+  var attempt = Attempt.new(generate(case, edit rng).problem)
   for step in steps {
     {
       match step {

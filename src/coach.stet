@@ -1,8 +1,8 @@
 // What the program says to the student.
 import ./app { Command, Verdict, commands_for }
 import ./attempt { Attempt, Position, Refusal }
-import ./exercises { Exercise }
 import ./hints { Hint }
+import ./problems { Problem }
 import ./syllabus { Case, Lesson }
 import ./tree { Move, Side, Tree }
 
@@ -16,17 +16,17 @@ pub table tip(lesson: Lesson) -> Str {
 
 fn value_of(node: Tree) -> Int { node.value() else panic("there's no node to talk about") }
 
-pub fn announce_change(exercise: Exercise) -> Text {
-  match exercise.change {
+pub fn announce_change(problem: Problem) -> Text {
+  match problem.change {
     :insert(value) => "Inserting {value}…"
     :delete(value) => "Deleting {value}…"
   }
 }
 
-pub fn describe_change(exercise: Exercise) -> Text {
-  match exercise.change {
+pub fn describe_change(problem: Problem) -> Text {
+  match problem.change {
     :insert(value) => "Inserted {value}."
-    :delete(value) => if successor_of(value, exercise.before) is some(successor) {
+    :delete(value) => if successor_of(value, problem.before) is some(successor) {
       "Deleted {value}, and {successor} took its place."
     } else {
       "Deleted {value}."
@@ -108,7 +108,7 @@ pub fn explain(hint: Hint, tree: Tree) -> Text {
 }
 
 pub fn sum_up(attempt: Attempt) -> Text {
-  par = attempt.exercise.par
+  par = attempt.problem.par()
   comparison = if attempt.rotations == par {
     "as the textbook does"
   } else {

@@ -2,31 +2,13 @@
 // case.
 import random { Rng }
 import ./hints { Hint, textbook_repair }
+import ./problems { Change, Problem }
 import ./syllabus { Case, Lesson }
 import ./tree { Tree, in_order, is_ascending, is_avl, is_search_tree, levels }
 
-pub type Change = insert(Int) | delete(Int)
-
-pub type Exercise {
-  pub readonly case: Case,
-  // The balanced tree that the change was made to.
-  pub readonly before: Tree,
-  pub readonly change: Change,
-  // The tree that the student has to repair.
-  pub readonly broken: Tree,
-  // How many rotations the textbook takes.
-  pub readonly par: Size,
-}
-  claim is_search_tree(@before) and is_search_tree(@broken)
+pub type Exercise { pub readonly case: Case, pub readonly problem: Problem }
   // No exercise is solved before it begins.
-  claim is_avl(@before) and not is_avl(@broken)
-  // The change adds or removes its own value, and no other.
-  claim every value: Int {
-    in_order(@broken).has(value) == match @change {
-      :insert(new) => in_order(@before).has(value) or value == new
-      :delete(gone) => in_order(@before).has(value) and value != gone
-    }
-  }
+  claim not is_avl(@problem.changed)
 
 // Values have two digits, so that all nodes are equally wide.
 const lowest_value = 10
@@ -54,18 +36,14 @@ pub fn generate(case: Case, edit rng: Rng) -> Exercise {
 // Returns none if the change breaks nothing, or doesn't give a clear example of any case.
 pub fn exercise_from(before: Tree, change: Change) -> Exercise? {
   proved require is_search_tree(before) and is_avl(before)
-  claim if result is some(exercise) { exercise.par == textbook_repair(exercise.broken).size }
-
-  broken = match change {
-    :insert(value) => before.inserted(value)
-    :delete(value) => before.deleted(value)
+  claim if result is some(exercise) {
+    exercise.problem.par() == textbook_repair(exercise.problem.changed).size
   }
 
-  if broken.is_balanced() { return none }
-
-  repair = textbook_repair(broken)
-  if repair.size > 1 and has_one_move_repair(broken) { return none }
-  Exercise { case: try classify(change, repair), before, change, broken, par: repair.size }
+  problem = Problem.new(before, change)
+  if problem.changed.is_balanced() { return none }
+  if problem.par() > 1 and has_one_move_repair(problem.changed) { return none }
+  Exercise { case: try classify(change, problem.repair), problem }
 }
 
 fn has_one_move_repair(broken: Tree) -> Bool {

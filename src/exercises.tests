@@ -22,12 +22,13 @@ test "a change that breaks nothing isn't an exercise" {
 test "an exercise is one change to a balanced search tree" (case: Case, seed: u64) {
   var rng = random.new(seed)
   exercise = generate(case, edit rng)
-  (before, after) = (exercise.before.values(), exercise.broken.values())
+  problem = exercise.problem
+  (before, after) = (problem.before.values(), problem.changed.values())
   expect exercise.case == case
-  expect exercise.before.is_balanced() and not exercise.broken.is_balanced()
+  expect problem.before.is_balanced() and not problem.changed.is_balanced()
   expect before.is_sorted() and Set.of(before).size == before.size
   expect after.size <= 32 and (before + after).all(value => 10 <= value <= 99)
-  match exercise.change {
+  match problem.change {
     :insert(new) => expect not before.has(new) and after == (before + [new]).sorted()
     :delete(gone) => expect before.has(gone) and after == before.filter(value => value != gone)
   }
@@ -35,7 +36,7 @@ test "an exercise is one change to a balanced search tree" (case: Case, seed: u6
 
 test "a case takes as many rotations as its name says" (case: Case, seed: u64) {
   var rng = random.new(seed)
-  par = generate(case, edit rng).par
+  par = generate(case, edit rng).problem.par()
   match case {
     :left_left | :right_right | :delete_line | :delete_level => expect par == 1
     :left_right | :right_left | :delete_zigzag => expect par == 2
@@ -47,6 +48,9 @@ test "a case takes as many rotations as its name says" (case: Case, seed: u64) {
 test "exercises of one case come in many shapes" {
   var rng = random.new(1), shapes = Set<Text>()
   case = each(Case.all)
-  for _ in 0..40 { shapes.add("{generate(case, edit rng).broken.routes()}") }
+  for _ in 0..40 {
+    shapes.add("{generate(case, edit rng).problem.changed.routes()}")
+  }
+
   expect shapes.size >= 10
 }

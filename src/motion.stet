@@ -1,8 +1,8 @@
 // How the tree moves between one position and the next. It only affects what's drawn, so a key
 // never has to wait for it.
 import ./attempt { Position }
-import ./exercises { Exercise }
 import ./layout { Room, Spot, arrange, labels, labels_on }
+import ./problems { Problem }
 
 const announcement_time = 1s
 const slide_time = 400ms
@@ -10,24 +10,22 @@ const slide_time = 400ms
 // Times are measured from the start of the program.
 pub type Motion =
   | still
-  // A new exercise's tree is shown as it was before the insertion or deletion.
+  // A new problem's tree is shown as it was before the insertion or deletion.
   | announcing(since: Duration)
   | sliding(from: Position, since: Duration)
 
-pub fn before_change(exercise: Exercise) -> Position {
-  Position { tree: exercise.before, cursor: [] }
-}
+pub fn before_change(problem: Problem) -> Position { Position { tree: problem.before, cursor: [] } }
 
-pub fn Motion.advance(edit self, exercise: Exercise, now: Duration) {
+pub fn Motion.advance(edit self, problem: Problem, now: Duration) {
   match self {
-    :announcing(since) => if now - since >= announcement_time { @end_announcement(exercise, now) }
+    :announcing(since) => if now - since >= announcement_time { @end_announcement(problem, now) }
     :sliding(_, since) => if now - since >= slide_time { self = :still }
     :still => {}
   }
 }
 
-pub fn Motion.end_announcement(edit self, exercise: Exercise, now: Duration) {
-  if self is :announcing(_) { self = :sliding(before_change(exercise), now) }
+pub fn Motion.end_announcement(edit self, problem: Problem, now: Duration) {
+  if self is :announcing(_) { self = :sliding(before_change(problem), now) }
 }
 
 // Where the nodes are, this long into a slide.

@@ -15,7 +15,7 @@ test "a rotation slides each node from its old row to its new one" {
 test "an insertion or a deletion ends with every node in its place" (case: Case, seed: u64) {
   set_time_limit(120s)
   var rng = random.new(seed)
-  exercise = generate(case, edit rng)
-  to = Position { tree: exercise.broken, cursor: [] }
-  expect slide(before_change(exercise), to, room, each(400ms, 1h)) == arrange(to, room)
+  problem = generate(case, edit rng).problem
+  to = Position { tree: problem.changed, cursor: [] }
+  expect slide(before_change(problem), to, room, each(400ms, 1h)) == arrange(to, room)
 }

@@ -51,7 +51,7 @@ pub fn show(edit screen: Screen) {
   if ui.is_pressed(:char('q')) { ui.quit() }
 
   if screen.motion is not :still and ui.every("frame", frame_time) {
-    screen.motion.advance(screen.app.attempt.exercise, ui.elapsed())
+    screen.motion.advance(screen.app.attempt.problem, ui.elapsed())
   }
 
   app = screen.app
@@ -63,7 +63,7 @@ pub fn show(edit screen: Screen) {
     }
 
     if is_announcing {
-      ui.label(coach.announce_change(app.attempt.exercise), style: bold)
+      ui.label(coach.announce_change(app.attempt.problem), style: bold)
     } else {
       task_line(app)
     }
@@ -84,12 +84,12 @@ pub fn show(edit screen: Screen) {
 fn Screen.run(edit self, command: Command, now: Duration) {
   before = copy @app.attempt
   @app.run(command)
-  if @app.attempt.exercise != before.exercise {
+  if @app.attempt.problem != before.problem {
     @motion = :announcing(now)
   } else if @app.attempt.position.tree != before.position.tree {
     @motion = :sliding(before.position, now)
   } else {
-    @motion.end_announcement(before.exercise, now)
+    @motion.end_announcement(before.problem, now)
   }
 }
 
@@ -111,7 +111,7 @@ fn task_line(app: App) {
   }
 
   ui.styled_text(
-    [Run { text: "{coach.describe_change(app.attempt.exercise)} " }, state],
+    [Run { text: "{coach.describe_change(app.attempt.problem)} " }, state],
     wraps: false,
   )
 }
@@ -121,7 +121,7 @@ fn draw_board(edit frame: Frame, screen: Screen, now: Duration) {
   room = Room {
     columns: frame.columns,
     rows: max(frame.rows - 1, 1),
-    usual_height: screen.app.attempt.exercise.broken.height(),
+    usual_height: screen.app.attempt.problem.changed.height(),
   }
 
   (spots, marks) = (screen.spots(room, now), screen.marks())
@@ -136,7 +136,7 @@ fn Screen.spots(self, room: Room, now: Duration) -> List<Spot> {
   attempt = @app.attempt
   match @motion {
     :still => layout.arrange(attempt.position, room)
-    :announcing(_) => layout.arrange(motion.before_change(attempt.exercise), room)
+    :announcing(_) => layout.arrange(motion.before_change(attempt.problem), room)
     :sliding(from, since) => motion.slide(from, attempt.position, room, now - since)
   }
 }
@@ -144,7 +144,7 @@ fn Screen.spots(self, room: Room, now: Duration) -> List<Spot> {
 fn Screen.marks(self) -> Marks {
   attempt = @app.attempt
   if @motion is :announcing(_) {
-    :delete(value) = attempt.exercise.change else return Marks {}
+    :delete(value) = attempt.problem.change else return Marks {}
     return Marks { leaving: value }
   }
 
@@ -174,7 +174,7 @@ fn advice(app: App) {
     instruction = coach.instruct(hint, attempt.position)
     two_paragraphs(instruction, hint_style, coach.explain(hint, attempt.position.tree))
   } else if attempt.is_solved() and app.verdict is some(verdict) {
-    outlook = coach.look_ahead(verdict, attempt.exercise.case)
+    outlook = coach.look_ahead(verdict, app.case)
     two_paragraphs(coach.sum_up(attempt), success_style, outlook)
   } else {
     ui.text(coach.tip(app.progress.lesson()))

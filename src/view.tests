@@ -56,7 +56,7 @@ fn Player.follow_hint(edit self) -> Text {
 // A student who has just been given one of the largest trees, which has 32 nodes.
 fn Player.with_largest(size: (Int, Int)) -> Player {
   var seed: u64 = 0
-  while App.new(graduate(), seed, uuid.nil).attempt.exercise.case != :three_repairs { seed += 1 }
+  while App.new(graduate(), seed, uuid.nil).case != :three_repairs { seed += 1 }
   Player.new(graduate(), seed, size)
 }
 

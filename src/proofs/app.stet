@@ -4,7 +4,7 @@ part of app
 
 // However tangled the tree is, and wherever the cursor is, the hints finish the repair.
 pub fn follow_hints(edit app: App) {
-  claim app.attempt.exercise == old app.attempt.exercise
+  claim app.attempt.problem == old app.attempt.problem and app.case == old app.case
   claim is_avl(app.attempt.position.tree)
   claim if not is_avl(old app.attempt.position.tree) { app.verdict is not none }
 
@@ -21,7 +21,7 @@ pub fn follow_hints(edit app: App) {
 // Asks for a hint, and gives the commands that it names.
 fn follow_hint(edit app: App) {
   spec start = old app.attempt.position
-  claim app.attempt.exercise == old app.attempt.exercise
+  claim app.attempt.problem == old app.attempt.problem and app.case == old app.case
   claim if hint_for(start.tree) is some(hint) {
     app.attempt.position.tree == rotation(start.tree, hint.move.route, hint.move.direction)
   }
