@@ -23,6 +23,15 @@ pub fn sketch(tree: Tree) -> Text {
   }
 }
 
+// Writes a tree as homework does, as in "2(1,3(-,4))".
+pub fn written(tree: Tree) -> Text {
+  match tree {
+    :empty => "-"
+    :node(:empty, value, :empty) => "{value}"
+    :node(left, value, right) => "{value}({written(left)},{written(right)})"
+  }
+}
+
 // Every search tree whose values are `low` up to, but not including, `high`.
 pub fn every_tree(low: Int, high: Int) -> List<Tree> {
   if low == high { return [:empty] }

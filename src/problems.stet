@@ -1,5 +1,5 @@
 // One change to a balanced tree, and the textbook's repair of it.
-import ./hints { Hint, textbook_repair }
+import ./hints { Hint, followed, textbook_repair }
 import ./tree { Tree, in_order, is_avl, is_search_tree }
 
 pub type Change = insert(Int) | delete(Int)
@@ -10,10 +10,13 @@ pub type Problem {
   pub readonly change: Change,
   // The tree as the change left it, which may still be balanced, or empty.
   pub readonly changed: Tree,
-  // The textbook's rotations.
+  // The textbook's rotations, and the tree that they end in.
   pub readonly repair: List<Hint>,
+  pub readonly answer: Tree,
 }
   claim is_search_tree(@before) and is_avl(@before) and is_search_tree(@changed)
+  claim followed(@changed, @repair) == @answer
+  claim is_avl(@answer) and in_order(@answer) == in_order(@changed)
   // The change adds or removes its own value, and no other.
   claim every value: Int {
     in_order(@changed).has(value) == match @change {
@@ -32,7 +35,16 @@ pub fn Problem.new(before: Tree, change: Change) -> Problem {
     :delete(value) => before.deleted(value)
   }
 
-  Problem { before, change, repair: textbook_repair(changed), changed }
+  repair = textbook_repair(changed)
+  var answer = changed
+  for done, hint in repair {
+    invariant followed(changed, repair[..done]) == answer and in_order(answer) == in_order(changed)
+
+    answer = answer.rotated(hint.move.route, hint.move.direction)
+      else panic("a hint can always be followed")
+  }
+
+  Problem { before, change, changed, repair, answer }
 }
 
 // How many rotations the textbook takes.
