@@ -1,5 +1,5 @@
 // A student's work on one problem: walking, rotating, undoing and asking for hints.
-import ./hints { Hint, hint_for }
+import ./hints { Hint, followed, hint_for }
 import ./problems { Problem }
 import ./tree {
   Side, Tree, in_order, is_avl, is_search_tree, levels, lifts_a_child, on_the_way, one_step_down,
@@ -18,6 +18,8 @@ pub type Refusal =
   | nothing_to_undo
   | already_balanced
   | not_balanced
+  // The textbook's tree would give the answer away.
+  | balance_first
 
 // How an exercise ended.
 pub type Outcome =
@@ -73,6 +75,25 @@ pub fn Attempt.new(take problem: Problem) -> Attempt {
   Attempt { position: Position { tree: problem.changed, cursor: [] }, problem }
 }
 
+// The attempt of a student who makes just the textbook's rotations.
+pub fn Attempt.by_the_textbook(problem: Problem) -> Attempt {
+  claim result.problem == problem and result.position.tree == problem.answer
+  claim result.rotations == problem.par() and result.history.size == problem.par()
+  claim every done, earlier in result.history {
+    followed(problem.changed, problem.repair[..done]) == earlier.tree
+  }
+
+  var position = Position { tree: problem.changed, cursor: [] }, history = List<Position>()
+  for hint in problem.repair {
+    position.cursor = hint.move.route
+    history.push(position)
+    position.tree = position.tree.rotated(hint.move.route, hint.move.direction)
+      else panic("a hint can always be followed")
+  }
+
+  Attempt { problem, position, history, rotations: problem.par() }
+}
+
 // The subtree under the cursor.
 pub fn Position.selected(self) -> Tree { @tree.at(@cursor) }
 
@@ -91,6 +112,12 @@ pub fn Attempt.walk_up(edit self) {
 
   proof on_the_way(@position.tree, route, max(route.size - 1, 0))
   _ = @position.cursor.pop() else fail Refusal.at_root
+}
+
+pub fn Attempt.walk_to_root(edit self) {
+  claim only_walked(self, old self) and @position.cursor.is_empty()
+
+  @position.cursor.clear()
 }
 
 pub fn Attempt.walk_down(edit self, side: Side) {

@@ -60,6 +60,7 @@ pub fn describe_refusal(refusal: Refusal, selected: Tree) -> Text {
     :nothing_to_undo => "There's no rotation to undo."
     :already_balanced => "It's balanced already. Press Enter, or u to try another way."
     :not_balanced => "It isn't balanced yet. Press h for a hint, or s to skip it."
+    :balance_first => "Balance the tree first."
   }
 }
 
@@ -117,6 +118,16 @@ pub fn sum_up(attempt: Attempt) -> Text {
 
   rotations = attempt.rotations.with_noun("rotation", "rotations")
   "You took {rotations}, {comparison}. Press Enter to go on."
+}
+
+// Lists the rotations of an attempt that's by the textbook, as in "left at 10, right at 30".
+pub fn list_rotations(textbook: Attempt) -> Text {
+  var rotations = List<Text>()
+  for at, hint in textbook.problem.repair {
+    rotations.push("{hint.move.direction.name} at {value_of(textbook.history[at].selected())}")
+  }
+
+  "Its rotations: {if rotations.is_empty() { "none" } else { rotations.join(", ") }}."
 }
 
 pub fn look_ahead(verdict: Verdict, case: Case) -> Text {

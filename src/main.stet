@@ -8,6 +8,7 @@ import terminal
 import uuid
 import extra/term_ui as ui
 import ./app { App }
+import ./desk { Desk }
 import ./storage { Place }
 import ./view { Screen }
 
@@ -45,9 +46,9 @@ fn save(place: Place, edit app: App) {
 // Practice goes on after a failure, and the save is tried again.
 fn autosave(place: Place, edit state: Screen) {
   delay = if state.save_error is none { save_delay } else { retry_delay }
-  if not state.app.unsaved.is_empty() and ui.every("save after {delay}", delay) {
+  if not state.desk.app.unsaved.is_empty() and ui.every("save after {delay}", delay) {
     state.save_error = none
-    save(place, edit state.app) catch e {
+    save(place, edit state.desk.app) catch e {
       // The path would push the reason off the screen. It's printed if the last save fails too.
       state.save_error = if e is io.Error(failure) { "{failure.reason}" } else { "{e}" }
     }
@@ -78,12 +79,12 @@ fn practice(options: Options) -> ui.Ending {
   }
 
   seed = options.seed else Random.bytes(8).load_le64(0)
-  var state = Screen { app: App.new(progress, seed, uuid.v4(Random.bytes(16))) }
+  var state = Screen { desk: Desk.new(App.new(progress, seed, uuid.v4(Random.bytes(16)))) }
   ending = run_on_screen(place, edit state) catch e {
     fail Failure { message: "can't use the terminal: {e}" }
   }
 
-  save(place, edit state.app) catch e { fail Failure { message: "can't save progress: {e}" } }
+  save(place, edit state.desk.app) catch e { fail Failure { message: "can't save progress: {e}" } }
   ending
 }
 

@@ -25,6 +25,7 @@ const diagram_and_keys = """
   u    undo a rotation
   h    show a hint
   s    skip this tree
+  t    show the textbook's tree, once yours is balanced
   p    show your progress
   """
 

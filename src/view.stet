@@ -1,8 +1,9 @@
 // What the screen shows, and what each key does.
 import extra/term_ui as ui
 import extra/tui { Frame, Key, Run, Style }
-import ./app { App, Command }
+import ./app { Command }
 import ./coach
+import ./desk { Desk }
 import ./drawing { Marks, alarm_style, hint_style }
 import ./layout { Room, Spot }
 import ./motion { Motion }
@@ -13,6 +14,7 @@ import ./syllabus { Case, Lesson }
 const bold = Style { bold: true }
 const muted = Style { dim: true }
 const success_style = Style { color: :green, bold: true }
+const textbook_style = Style { color: :blue, bold: true }
 
 // Advice is two paragraphs, which take three rows of 80 columns.
 const advice_cells = 240
@@ -34,7 +36,7 @@ const commands: List<(Key, Command)> = [
 ]
 
 pub data Screen {
-  app: App,
+  desk: Desk,
   motion: Motion = :announcing(0s),
   page: Page? = none,
   save_error: Text? = none,
@@ -46,50 +48,67 @@ pub fn show(edit screen: Screen) {
     if ui.is_pressed(key) { screen.run(command, ui.elapsed()) }
   }
 
-  if ui.is_pressed(:char('?')) { screen.page = :help }
-  if ui.is_pressed(:char('p')) { screen.page = :progress }
+  is_looking = screen.desk.textbook is not none
+  if ui.is_pressed(:char('t')) or (is_looking and ui.is_pressed(:escape)) {
+    screen.toggle_textbook(ui.elapsed())
+  }
+
+  if not is_looking and ui.is_pressed(:char('?')) { screen.page = :help }
+  if not is_looking and ui.is_pressed(:char('p')) { screen.page = :progress }
   if ui.is_pressed(:char('q')) { ui.quit() }
 
   if screen.motion is not :still and ui.every("frame", frame_time) {
-    screen.motion.advance(screen.app.attempt.problem, ui.elapsed())
+    screen.motion.advance(screen.desk.shown().problem, ui.elapsed())
   }
 
-  app = screen.app
+  desk = screen.desk
   is_announcing = screen.motion is :announcing(_)
   ui.with_size((columns, rows) => {
-    lesson_line(app.progress)
+    lesson_line(desk.app.progress)
     if screen.save_error is some(reason) {
       ui.label("Progress isn't saved: {reason}", style: alarm_style)
     }
 
     if is_announcing {
-      ui.label(coach.announce_change(app.attempt.problem), style: bold)
+      ui.label(coach.announce_change(desk.shown().problem), style: bold)
     } else {
-      task_line(app)
+      task_line(desk)
     }
 
     now = ui.elapsed()
     ui.canvas((edit frame) => draw_board(edit frame, screen, now))
-    if is_announcing { ui.label("") } else { cursor_line(app) }
+    if is_announcing { ui.label("") } else { cursor_line(desk) }
 
     // A fixed height keeps the tree still while the advice changes.
     advice_rows = min(max(advice_cells.ceil_div(max(columns, 1)), 2), rows / 4)
-    ui.column(height: :fixed(advice_rows), () => advice(app))
-    key_line(columns)
+    ui.column(height: :fixed(advice_rows), () => advice(desk))
+    key_line(desk, columns)
   })
 
-  if screen.page is some(page) and not pages.show(page, screen.app.progress) { screen.page = none }
+  if screen.page is some(page) and not pages.show(page, screen.desk.app.progress) {
+    screen.page = none
+  }
 }
 
 fn Screen.run(edit self, command: Command, now: Duration) {
-  before = copy @app.attempt
-  @app.run(command)
-  if @app.attempt.problem != before.problem {
+  (problem, position) = (copy @desk.shown().problem, copy @desk.shown().position)
+  @desk.run(command)
+  if @desk.shown().problem != problem {
     @motion = :announcing(now)
-  } else if @app.attempt.position.tree != before.position.tree {
-    @motion = :sliding(before.position, now)
+  } else if @desk.shown().position.tree != position.tree {
+    @motion = :sliding(position, now)
   } else {
-    @motion.end_announcement(before.problem, now)
+    @motion.end_announcement(problem, now)
+  }
+}
+
+// One tree replaces the other at once, since a slide would look like a change to the student's.
+fn Screen.toggle_textbook(edit self, now: Duration) {
+  @desk.toggle_textbook()
+  if @desk.refusal is none {
+    @motion = :still
+  } else {
+    @motion.end_announcement(@desk.shown().problem, now)
   }
 }
 
@@ -102,16 +121,18 @@ fn lesson_line(progress: Progress) {
   ui.row(style: Style { reverse: true }, () => ui.label(" {title}  {learned}"))
 }
 
-fn task_line(app: App) {
-  reds = app.attempt.position.tree.red_count()
-  state = if reds == 0 {
+fn task_line(desk: Desk) {
+  reds = desk.shown().position.tree.red_count()
+  state = if desk.textbook is not none {
+    Run { text: "The textbook's tree:", style: textbook_style }
+  } else if reds == 0 {
     Run { text: "Balanced!", style: success_style }
   } else {
     Run { text: "{reds.with_noun("node is", "nodes are")} red.", style: alarm_style }
   }
 
   ui.styled_text(
-    [Run { text: "{coach.describe_change(app.attempt.problem)} " }, state],
+    [Run { text: "{coach.describe_change(desk.shown().problem)} " }, state],
     wraps: false,
   )
 }
@@ -121,7 +142,7 @@ fn draw_board(edit frame: Frame, screen: Screen, now: Duration) {
   room = Room {
     columns: frame.columns,
     rows: max(frame.rows - 1, 1),
-    usual_height: screen.app.attempt.problem.changed.height(),
+    usual_height: screen.desk.shown().problem.changed.height(),
   }
 
   (spots, marks) = (screen.spots(room, now), screen.marks())
@@ -133,7 +154,7 @@ fn draw_board(edit frame: Frame, screen: Screen, now: Duration) {
 }
 
 fn Screen.spots(self, room: Room, now: Duration) -> List<Spot> {
-  attempt = @app.attempt
+  attempt = @desk.shown()
   match @motion {
     :still => layout.arrange(attempt.position, room)
     :announcing(_) => layout.arrange(motion.before_change(attempt.problem), room)
@@ -142,7 +163,7 @@ fn Screen.spots(self, room: Room, now: Duration) -> List<Spot> {
 }
 
 fn Screen.marks(self) -> Marks {
-  attempt = @app.attempt
+  attempt = @desk.shown()
   if @motion is :announcing(_) {
     :delete(value) = attempt.problem.change else return Marks {}
     return Marks { leaving: value }
@@ -156,9 +177,9 @@ fn Screen.marks(self) -> Marks {
   marks
 }
 
-fn cursor_line(app: App) {
-  selected = app.attempt.position.selected()
-  if app.refusal is some(refusal) {
+fn cursor_line(desk: Desk) {
+  selected = desk.shown().position.selected()
+  if desk.refusal is some(refusal) {
     ui.label(coach.describe_refusal(refusal, selected), style: Style {
       color: :magenta,
       bold: true,
@@ -168,9 +189,11 @@ fn cursor_line(app: App) {
   }
 }
 
-fn advice(app: App) {
-  attempt = app.attempt
-  if attempt.hint() is some(hint) {
+fn advice(desk: Desk) {
+  (app, attempt) = (desk.app, desk.shown())
+  if desk.textbook is not none {
+    ui.text(coach.list_rotations(attempt))
+  } else if attempt.hint() is some(hint) {
     instruction = coach.instruct(hint, attempt.position)
     two_paragraphs(instruction, hint_style, coach.explain(hint, attempt.position.tree))
   } else if attempt.is_solved() and app.verdict is some(verdict) {
@@ -187,7 +210,14 @@ fn two_paragraphs(first: Str, style: Style, second: Str) {
   ui.styled_text([Run { text: "{first}\n", style }, Run { text: second }])
 }
 
-fn key_line(columns: Int) {
-  keys = "←→↓↑ walk  l/r rotate  u undo  h hint  s skip  p progress  ? help  q quit"
-  ui.label(if tui.display_width(keys) <= columns { keys } else { "? help  q quit" }, style: muted)
+fn key_line(desk: Desk, columns: Int) {
+  // Only one of these two can act at a time, and there's no room for both.
+  aid = if desk.shown().is_solved() { "t textbook" } else { "h hint" }
+  (keys, fewer) = if desk.textbook is not none {
+    ("←→↓↑ walk  t or Esc back to your tree  q quit", "t back  q quit")
+  } else {
+    ("←→↓↑ walk  l/r rotate  u undo  {aid}  s skip  p progress  ? help  q quit", "? help  q quit")
+  }
+
+  ui.label(if tui.display_width(keys) <= columns { keys } else { fewer }, style: muted)
 }

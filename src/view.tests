@@ -1,6 +1,8 @@
 // A Session runs the view with no terminal.
 import uuid
-import ./helpers { graduate, nodes_of, read_nodes }
+import ./app { App }
+import ./attempt { Attempt, Position }
+import ./helpers { graduate, nodes_of, read_nodes, tree_of, written }
 import ./hints { hint_for }
 import ./tree { Side }
 
@@ -8,10 +10,14 @@ type Player { screen: Screen, session: ui.Session }
 
 fn Player.new(take progress: Progress, seed: u64, size: (Int, Int) = (80, 24)) -> Player {
   Player {
-    screen: Screen { app: App.new(progress, seed, uuid.nil) },
+    screen: Screen { desk: Desk.new(App.new(progress, seed, uuid.nil)) },
     session: ui.Session.new(size),
   }
 }
+
+fn Player.attempt(self) -> read Attempt { @screen.desk.shown() }
+
+fn Player.tree(self) -> Text { written(@attempt().position.tree) }
 
 fn Player.frame(edit self) -> Frame {
   edit screen = @screen
@@ -63,11 +69,11 @@ fn Player.with_largest(size: (Int, Int)) -> Player {
 // Makes a chain that runs down through these sides, and goes back up to the root.
 fn Player.tangle(edit self, sides: [Side]) {
   for side in sides {
-    for _ in 0..32 { @screen.app.run(:rotate(side)) }
-    @screen.app.run(:walk_down(side))
+    for _ in 0..32 { @screen.desk.run(:rotate(side)) }
+    @screen.desk.run(:walk_down(side))
   }
 
-  for _ in sides { @screen.app.run(:walk_up) }
+  for _ in sides { @screen.desk.run(:walk_up) }
 }
 
 fn zigzag(steps: Size) -> List<Side> {
@@ -130,7 +136,7 @@ test "the count of red nodes follows the tree" {
     screen = player.press(keys)
     shown = read_nodes(player.frame())
     reds = shown.count(node => node.is_painted_red)
-    expect shown == nodes_of(player.screen.app.attempt.position, none)
+    expect shown == nodes_of(player.attempt().position, none)
     expect screen.contains("Inserted 88. {reds} nodes are red.")
   }
 }
@@ -176,9 +182,9 @@ test "after any keys, doing what the hints say finishes the repair" (
   var player = Player.new(graduate(), seed)
   var screen = player.press(keystrokes.first_items(60).map(stroke => stroke.key).join(""))
   while not screen.contains("Balanced!") {
-    rotations = player.screen.app.attempt.rotations
+    rotations = player.attempt().rotations
     screen = player.follow_hint()
-    expect player.screen.app.attempt.rotations == rotations + 1
+    expect player.attempt().rotations == rotations + 1
   }
 
   expect screen.contains("Press Enter to go on")
@@ -193,7 +199,7 @@ test "after any keys, the heights, the red nodes and the hint are those of the t
   // Even a chain of 32 nodes fits on this screen.
   var player = Player.new(graduate(), seed, (80, 74))
   _ = player.press(keystrokes.first_items(60).map(stroke => stroke.key).join(""))
-  position = player.screen.app.attempt.position
+  position = player.attempt().position
   expected = nodes_of(position, none)
   expect read_nodes(player.frame()) == expected
 
@@ -212,19 +218,18 @@ test "the keys for the longest walk that a hint can need all show on 80 by 24" {
 
   // The keys for a zigzag of all the nodes have no runs to shorten.
   player.tangle(zigzag(32))
-  tangled = player.screen.app.attempt.position.tree
+  tangled = player.attempt().position.tree
   expect tangled.height() == 32 and player.press("h").contains("→ ← ".repeat(8))
 
   _ = player.follow_hint()
   hint = hint_for(tangled) else panic("there's no hint")
-  expect tangled.rotated(hint.move.route, hint.move.direction)
-    == player.screen.app.attempt.position.tree
+  expect tangled.rotated(hint.move.route, hint.move.direction) == player.attempt().position.tree
 }
 
 test "every new exercise fits on 80 by 24" (seed: u64) {
   var player = Player.new(graduate(), seed)
   screen = player.press("")
-  for value in player.screen.app.attempt.position.tree.values() {
+  for value in player.attempt().position.tree.values() {
     expect screen.contains("({value})") or screen.contains("[{value}]")
   }
 }
@@ -249,7 +254,7 @@ test "the cursor stays in view on a small screen" (
   player.screen.save_error = if has_save_failed { "the disk is full" } else { none }
   for stroke in keystrokes.first_items(30) {
     screen = player.press(stroke.key)
-    value = player.screen.app.attempt.position.selected().value() else panic("no node")
+    value = player.attempt().position.selected().value() else panic("no node")
     expect screen.contains("[{value}]")
   }
 }
@@ -294,7 +299,7 @@ test "in any window, each node is either drawn with its height and its !, or cou
   var player = Player.with_largest((20 + Int(columns) % 70, 10 + Int(rows) % 20))
   player.tangle(sides.first_items(32))
   screen = player.press("↓".repeat(Int(steps_down) % 32))
-  (nodes, shown) = (nodes_of(player.screen.app.attempt.position, none), read_nodes(player.frame()))
+  (nodes, shown) = (nodes_of(player.attempt().position, none), read_nodes(player.frame()))
   expect shown.all(node => nodes.has(node))
 
   hidden = nodes.filter(node => not shown.has(node))
@@ -318,7 +323,7 @@ test "in any window, pressing the next key that a hint shows leads to its rotati
   var player = Player.with_largest((20 + Int(columns) % 70, 8 + Int(rows) % 20))
   player.screen.save_error = if has_save_failed { "the disk is full" } else { none }
   player.tangle(sides.first_items(32))
-  tangled = player.screen.app.attempt.position.tree
+  tangled = player.attempt().position.tree
   move = hint_for(tangled)?.move else return
   target = tangled.at(move.route).value() else panic("no node")
 
@@ -330,5 +335,40 @@ test "in any window, pressing the next key that a hint shows leads to its rotati
     screen = player.tap("{keys?.char_list().first() else panic("there are no keys")}")
   }
 
-  expect tangled.rotated(move.route, move.direction) == player.screen.app.attempt.position.tree
+  expect tangled.rotated(move.route, move.direction) == player.attempt().position.tree
+}
+
+test "t shows the textbook's tree and its rotations, and then the student's tree and cursor" {
+  var player = Player.new(Progress {}, 1)
+  expect player.press("").contains("Inserted 86.") and player.tree() == "67(64,83(-,85(-,86)))"
+  own = player.press("l→")
+  expect player.tree() == "83(67(64,-),85(-,86))" and own.contains("t textbook")
+
+  screen = player.press("t")
+  expect screen.contains("The textbook's tree:") and screen.contains("Its rotations: left at 83.")
+  expect player.tree() == "67(64,85(83,86))"
+  expect read_nodes(player.frame())
+    == nodes_of(Position { tree: tree_of([67, 64, 85, 83, 86]), cursor: [] }, none)
+  expect player.press(each("t", "\x1b")) == own
+}
+
+test "the arrows walk the textbook's tree, and other keys do nothing there" {
+  var player = Player.new(Progress {}, 1)
+  own = player.press("l")
+  app = copy player.screen.desk.app
+  expect player.press("t↑").contains("67 is the root.")
+  expect player.press("↓←").contains("On 83")
+  screen = player.press("↑")
+  for key in ["l", "r", "u", "h", "s", "\r", " ", "p", "?"] { expect player.press(key) == screen }
+  expect player.press("t") == own and player.screen.desk.app.unsaved == app.unsaved
+  expect app.unsaved.map(finished => (finished.case, finished.outcome)) == [(:right_right, :clean)]
+}
+
+test "while a node is red, t only says to balance the tree first" {
+  var player = Player.new(Progress {}, 1)
+  screen = player.tap(each("t", "lut"))
+  expect screen.contains("Balance the tree first.") and not screen.contains("textbook")
+  expect player.tree() == "67(64,83(-,85(-,86)))"
+  _ = player.press("l")
+  expect player.screen.desk.app.verdict?.outcome == :clean
 }
