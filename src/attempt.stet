@@ -104,6 +104,13 @@ pub fn Attempt.is_solved(self) -> Bool {
   @position.tree.is_balanced()
 }
 
+pub fn Attempt.has_textbook_tree(self) -> Bool {
+  // The counts of rotations don't come into it.
+  claim result == (followed(@problem.changed, @problem.repair) == @position.tree)
+
+  @position.tree == @problem.answer
+}
+
 pub fn Attempt.walk_up(edit self) {
   spec route = old @position.cursor
   claim only_walked(self, old self)

@@ -108,16 +108,17 @@ pub fn explain(hint: Hint, tree: Tree) -> Text {
   "{parent} is {red.lean(side)} taller on the {side.name}. Its child {child} {reason}"
 }
 
-pub fn sum_up(attempt: Attempt) -> Text {
-  par = attempt.problem.par()
-  comparison = if attempt.rotations == par {
-    "as the textbook does"
+pub fn compare_trees(attempt: Attempt) -> Text {
+  if attempt.has_textbook_tree() {
+    "Same tree as the textbook's."
   } else {
-    "and the textbook takes {par}"
+    "Balanced, but the textbook's tree is different. Press t to see it."
   }
+}
 
+pub fn compare_counts(attempt: Attempt) -> Text {
   rotations = attempt.rotations.with_noun("rotation", "rotations")
-  "You took {rotations}, {comparison}. Press Enter to go on."
+  "You took {rotations}, and the textbook takes {attempt.problem.par()}."
 }
 
 // Lists the rotations of an attempt that's by the textbook, as in "left at 10, right at 30".

@@ -16,8 +16,9 @@ const muted = Style { dim: true }
 const success_style = Style { color: :green, bold: true }
 const textbook_style = Style { color: :blue, bold: true }
 
-// Advice is two paragraphs, which take three rows of 80 columns.
+// Advice takes three rows of 80 columns, and can be three paragraphs in any width.
 const advice_cells = 240
+const advice_paragraphs = 3
 
 const frame_time = 25ms
 
@@ -78,10 +79,7 @@ pub fn show(edit screen: Screen) {
     now = ui.elapsed()
     ui.canvas((edit frame) => draw_board(edit frame, screen, now))
     if is_announcing { ui.label("") } else { cursor_line(desk) }
-
-    // A fixed height keeps the tree still while the advice changes.
-    advice_rows = min(max(advice_cells.ceil_div(max(columns, 1)), 2), rows / 4)
-    ui.column(height: :fixed(advice_rows), () => advice(desk))
+    advice_area(desk, columns, rows)
     key_line(desk, columns)
   })
 
@@ -189,25 +187,37 @@ fn cursor_line(desk: Desk) {
   }
 }
 
-fn advice(desk: Desk) {
+fn advice_area(desk: Desk, columns: Int, rows: Int) {
+  (runs, width) = (advice(desk), max(columns, 1))
+
+  // A fixed height keeps the tree still while the advice changes. Only what's said of a finished
+  // repair can take more, as it may when a lesson opens.
+  var height = max(advice_cells.ceil_div(width), advice_paragraphs)
+  if desk.shown().is_solved() { height = max(height, tui.wrap(runs, width).size) }
+
+  // The paragraphs are one element, which is cut from the end if it's short of rows. Several would
+  // each be cut, and the first is the one that says what to press.
+  ui.column(height: :fixed(min(height, rows / 4)), () => ui.styled_text(runs))
+}
+
+fn advice(desk: Desk) -> List<Run> {
   (app, attempt) = (desk.app, desk.shown())
   if desk.textbook is not none {
-    ui.text(coach.list_rotations(attempt))
+    [Run { text: coach.list_rotations(attempt) }]
   } else if attempt.hint() is some(hint) {
     instruction = coach.instruct(hint, attempt.position)
-    two_paragraphs(instruction, hint_style, coach.explain(hint, attempt.position.tree))
+    headed(instruction, hint_style, coach.explain(hint, attempt.position.tree))
   } else if attempt.is_solved() and app.verdict is some(verdict) {
     outlook = coach.look_ahead(verdict, app.case)
-    two_paragraphs(coach.sum_up(attempt), success_style, outlook)
+    details = "{coach.compare_counts(attempt)} Press Enter to go on.\n{outlook}"
+    headed(coach.compare_trees(attempt), success_style, details)
   } else {
-    ui.text(coach.tip(app.progress.lesson()))
+    [Run { text: coach.tip(app.progress.lesson()) }]
   }
 }
 
-// They're one element, which is cut from the end if it's short of rows. Two would each be cut, and
-// the first is the one that says what to press.
-fn two_paragraphs(first: Str, style: Style, second: Str) {
-  ui.styled_text([Run { text: "{first}\n", style }, Run { text: second }])
+fn headed(heading: Str, style: Style, rest: Str) -> List<Run> {
+  [Run { text: "{heading}\n", style }, Run { text: rest }]
 }
 
 fn key_line(desk: Desk, columns: Int) {

@@ -2,9 +2,14 @@
 import uuid
 import ./app { App }
 import ./attempt { Attempt, Position }
-import ./helpers { graduate, nodes_of, read_nodes, tree_of, written }
+import ./helpers { graduate, nodes_of, read_nodes, solve, tree_of, written }
 import ./hints { hint_for }
+import ./model { repair_of }
+import ./progress { Standing }
 import ./tree { Side }
+
+const same_tree = "Same tree as the textbook's."
+const different_tree = "Balanced, but the textbook's tree is different. Press t to see it."
 
 type Player { screen: Screen, session: ui.Session }
 
@@ -75,6 +80,9 @@ fn Player.tangle(edit self, sides: [Side]) {
 
   for _ in sides { @screen.desk.run(:walk_up) }
 }
+
+// The screen's words, whichever rows they were wrapped onto.
+fn unwrapped(screen: Str) -> Text { screen.words().list().join(" ") }
 
 fn zigzag(steps: Size) -> List<Side> {
   List.filled_by(steps, at => if at % 2 == 0 { Side.right } else { Side.left })
@@ -188,6 +196,9 @@ test "after any keys, doing what the hints say finishes the repair" (
   }
 
   expect screen.contains("Press Enter to go on")
+  attempt = copy player.attempt()
+  is_same = attempt.position.tree == repair_of(attempt.problem.changed).tree
+  expect screen.contains(same_tree) == is_same and screen.contains(different_tree) == not is_same
 }
 
 test "after any keys, the heights, the red nodes and the hint are those of the tree as it stands" (
@@ -309,7 +320,7 @@ test "in any window, each node is either drawn with its height and its !, or cou
 
 test "a hint's rotation and keys come before its reason on a small screen" {
   var player = Player.new(Progress {}, 3, (20, 8))
-  screen = player.press("h").words().list().join(" ")
+  screen = unwrapped(player.press("h"))
   expect screen.contains("Hint: rotate left at 62. Press → → l")
 }
 
@@ -330,7 +341,7 @@ test "in any window, pressing the next key that a hint shows leads to its rotati
   var screen = player.press("h")
   for _ in 0..=move.route.size {
     instruction = "Hint: rotate {move.direction.name} at {target}. Press "
-    keys = screen.words().list().join(" ").cut_text(instruction).1
+    keys = unwrapped(screen).cut_text(instruction).1
     expect keys is not none
     screen = player.tap("{keys?.char_list().first() else panic("there are no keys")}")
   }
@@ -371,4 +382,35 @@ test "while a node is red, t only says to balance the tree first" {
   expect player.tree() == "67(64,83(-,85(-,86)))"
   _ = player.press("l")
   expect player.screen.desk.app.verdict?.outcome == :clean
+}
+
+test "a repair is compared with the textbook's by its tree, and both counts are given" {
+  var player = Player.new(Progress {}, 1)
+  first = player.press("l")
+  expect first.contains(different_tree) and not first.contains("as the textbook does")
+  expect first.contains("You took 1 rotation, and the textbook takes 1.")
+  expect not first.contains("You'll see more")
+
+  second = player.press("u→l")
+  expect second.contains(same_tree) and not second.contains("different")
+  expect second.contains("You took 2 rotations, and the textbook takes 1.")
+}
+
+test "the longest summary of a lesson's repair shows whole, above the whole tree" {
+  var progress = graduate(), seed: u64 = 0
+  progress.cases[:two_repairs] = Standing { passes: 1, trouble: 4 }
+  while App.new(progress, seed, uuid.nil).case != :two_repairs { seed += 1 }
+  var player = Player.new(progress, seed, (each(80, 120, 300), 24))
+  player.screen.save_error = "the disk is full"
+  player.tangle(List.filled(32, Side.right))
+  solve(edit player.screen.desk.app)
+
+  screen = unwrapped(player.press(""))
+  attempt = copy player.attempt()
+  expect screen.contains(
+    "{different_tree} You took {attempt.rotations} rotations, and the textbook takes "
+      + "{attempt.problem.par()}. Press Enter to go on. That was a two-repair deletion. "
+      + "You'll see more of those. A new lesson is open: Deletions with three repairs!"
+  )
+  expect read_nodes(player.frame()) == nodes_of(attempt.position, none)
 }
