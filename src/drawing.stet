@@ -48,29 +48,35 @@ fn draw_node(edit frame: Frame, spot: Spot, marks: Marks) {
   label = if is_selected { "[{spot.value}]" } else { "({spot.value})" }
   var style = if spot.is_red { red_style } else { Style { bold: is_selected } }
   if spot.value == marks.leaving { style = Style { color: :magenta, bold: true, strike: true } }
-  frame.put(spot.column - 2, spot.row, label, Style { ..style, reverse: is_selected })
+  frame.put(first_column(spot), spot.row, label, Style { ..style, reverse: is_selected })
   if spot.value == marks.hinted { frame.put(spot.column, spot.row - 1, "▼", hint_style) }
 }
 
+// Where the bracket that opens a node's label goes.
+fn first_column(spot: Spot) -> Int { spot.column - "{spot.value}".size }
+
 // Says how many nodes are off each edge of a frame of this size, as in "↓ 5 more (2 red)". If
-// that's too long for the frame, the edges share one count.
+// that's too long for the frame, the edges share one count, and then the word "more" goes.
 pub fn describe_hidden(spots: [Spot], marks: Marks, columns: Int, rows: Int) -> Text {
   var parts = List<Text>(), arrows = "", all_hidden = List<Spot>()
   for arrow in ["↑", "↓", "←", "→"] {
     hidden = spots.filter(spot => edge_passed(spot, marks, columns, rows) == arrow)
     if hidden.is_empty() { continue }
-    parts.push("{arrow} {describe_count(hidden)}")
+    parts.push("{arrow} {hidden.size} more{describe_reds(hidden)}")
     arrows.add(arrow)
     all_hidden.extend(hidden)
   }
 
   line = parts.join("   ")
-  if tui.display_width(line) <= columns { line } else { "{arrows}{describe_count(all_hidden)}" }
+  if tui.display_width(line) <= columns { return line }
+  shared = "{arrows}{all_hidden.size} more{describe_reds(all_hidden)}"
+  if tui.display_width(shared) <= columns { return shared }
+  "{arrows}{all_hidden.size}{describe_reds(all_hidden)}"
 }
 
-fn describe_count(hidden: [Spot]) -> Text {
+fn describe_reds(hidden: [Spot]) -> Text {
   reds = hidden.count(spot => spot.is_red)
-  if reds > 0 { "{hidden.size} more ({reds} red)" } else { "{hidden.size} more" }
+  if reds > 0 { " ({reds} red)" } else { "" }
 }
 
 // A node is out of view unless all of it fits, since its height and its ! say whether it's red.
@@ -79,6 +85,6 @@ fn edge_passed(spot: Spot, marks: Marks, columns: Int, rows: Int) -> Str? {
   last_row = if spot.value == marks.selected { spot.row } else { spot.row + 1 }
   if spot.row < 0 { return "↑" }
   if last_row >= rows { return "↓" }
-  if spot.column - 2 < 0 { return "←" }
+  if first_column(spot) < 0 { return "←" }
   if spot.column + 1 >= columns { "→" } else { none }
 }

@@ -73,3 +73,45 @@ test "a long chain scrolls, and says what's out of view" {
   spots = arrange(Position { tree: chain, cursor }, Room { columns: 80, rows: 16, usual_height: 7 })
   expect describe_hidden(spots, Marks {}, 80, 16) == "↑ 11 more (11 red)   ↓ 13 more (11 red)"
 }
+
+test "values of one, two and three digits line up on their last digit" {
+  frame = paint(tree_of([60, 5, 300, 100, 999]), [:right], 17, 7)
+  expect frame.text().lines().map(line => line.trim_end()) == [
+    "",
+    "    (60)",
+    "   ╭──3─────╮",
+    "  (5)    [300]",
+    "   1     ╭──2──╮",
+    "      (100) (999)",
+    "         1     1",
+  ]
+}
+
+test "values of any width are drawn whole, in the tightest room, and in view in any" (
+  numbers: List<(u16, u8)>,
+  choice: u8,
+  columns: u8,
+) {
+  values =
+    numbers.first_items(31).map(((number, width)) => Int(number) % [10, 100, 1000][width % 3])
+  tree = tree_of([100] + values)
+  routes = tree.routes()
+  cursor = routes[Int(choice) % routes.size]
+  value = tree.at(cursor).value() else panic("no node")
+  expected = nodes_of(Position { tree, cursor }, value)
+  rows = 2 * tree.height() + 1
+  expect read_nodes(paint(tree, cursor, 3 * routes.size + 2, rows, value)) == expected
+
+  // No part of a label is drawn without the rest.
+  narrow = paint(tree, cursor, 5 + Int(columns) % 30, rows, value)
+  shown = read_nodes(narrow)
+  expect narrow.text().contains("[{value}]") and shown.all(node => expected.has(node))
+  expect narrow.text().count("(") == shown.size - 1 and narrow.text().count(")") == shown.size - 1
+}
+
+test "counts of three digits fit in 20 columns" {
+  chain = tree_of(List.filled_by(400, at => at))
+  position = Position { tree: chain, cursor: List.filled(200, Side.right) }
+  spots = arrange(position, Room { columns: 20, rows: 24, usual_height: 1 })
+  expect describe_hidden(spots, Marks {}, 20, 24) == "↑↓←→395 (393 red)"
+}

@@ -74,21 +74,27 @@ pub fn read_nodes(frame: Frame) -> List<Shown> {
   }
 
   var nodes = List<Shown>()
-  for column in 0..=frame.columns - 4 {
+  for column in 0..frame.columns {
     for row in 0..grid.size - 1 {
-      cells = grid[row][column..column + 4]
-      if not (cells[0] is '(' | '[' and cells[3] is ')' | ']') { continue }
-      label = text_of(cells)
+      end = label_end(grid[row], column) else continue
+      label = text_of(grid[row][column..end])
       nodes.push(Shown {
         label,
-        below: text_of(grid[row + 1][column..column + 4].filter(cell => cell is '0'..='9' | '!')),
+        below: text_of(grid[row + 1][column..end].filter(cell => cell is '0'..='9' | '!')),
         is_painted_red: red_text.contains(label),
-        has_arrow: row > 0 and grid[row - 1][column + 2] == '▼',
+        has_arrow: row > 0 and grid[row - 1][end - 2] == '▼',
       })
     }
   }
 
   nodes
+}
+
+// Where the label that starts here ends, if a whole one does.
+fn label_end(cells: [Char], start: Int) -> Int? {
+  if cells[start] is not '(' | '[' { return none }
+  digits = try cells[start + 1..].find_where(cell => not cell.is_digit())
+  if digits > 0 and cells[start + digits + 1] is ')' | ']' { start + digits + 2 } else { none }
 }
 
 fn text_of(cells: [Char]) -> Text { cells.map(cell => "{cell}").join("") }

@@ -4,14 +4,13 @@
 // never overlap, a rotation only moves them up or down, and a lopsided tree is no wider than a
 // balanced one. A tree that doesn't fit scrolls with the cursor.
 import ./attempt { Position }
-import ./tree { Tree, levels, subtree }
+import ./tree { Tree, in_order, levels, subtree }
 
-// A node is drawn as "(42)", from two cells left of its column to one cell right of it. Its height
-// goes on the row below.
-pub const label_width = 4
+// A node is drawn as "(42)", with its last digit in its column. Its height goes on the row below.
+// All the nodes of a tree are spaced alike, for two digits or for three.
+const narrow_label = 4
+const wide_label = 5
 
-// Two nodes on one row always have a third between them in the order, so half a label is enough.
-const min_column_step = label_width / 2
 const max_column_step = 6
 const min_row_step = 2
 const max_row_step = 4
@@ -35,9 +34,10 @@ pub spec fn labels_on(spots: [Spot]) -> [(Int, Int, Bool)] {
   spots.map(spot => (spot.value, spot.height, spot.is_red))
 }
 
-// All four cells of the node's label are in the room.
+// All of the node's label is in the room, for a value of up to three digits.
 pub spec fn is_in_view(spot: Spot, room: Room) -> Bool {
-  2 <= spot.column <= room.columns - 2 and 0 <= spot.row < room.rows
+  digits = if spot.value < 100 { 2 } else { 3 }
+  digits <= spot.column <= room.columns - 2 and 0 <= spot.row < room.rows
 }
 
 // Returns a spot for each node, in sorted order. Some may be outside the room.
@@ -45,7 +45,8 @@ pub fn arrange(position: Position, room: Room) -> List<Spot> {
   claim labels_on(result) == labels(position.tree)
 
   // The selected node is in view, however lopsided the tree is, in any room that can hold a node.
-  claim if room.columns >= label_width and room.rows >= 1 {
+  spec widest = if in_order(position.tree).all(value => value < 100) { 4 } else { 5 }
+  claim if room.columns >= widest and room.rows >= 1 {
     any spot in result {
       spot.value == subtree(position.tree, position.cursor).value() and is_in_view(spot, room)
     }
@@ -56,6 +57,10 @@ pub fn arrange(position: Position, room: Room) -> List<Spot> {
   selected = position.selected().value()
   focus = copy spots.first_where(spot => spot.value == selected) else panic("the cursor is lost")
 
+  label_width = if spots.all(spot => spot.value < 100) { narrow_label } else { wide_label }
+
+  // Two nodes on one row always have a third between them in the order, so half a label is enough.
+  min_column_step = label_width.ceil_div(2)
   column_gaps = spots.size - 1
   row_gaps = max(position.tree.height(), room.usual_height) - 1
   column_step = step(room.columns - label_width, column_gaps, min_column_step, max_column_step)
@@ -63,7 +68,7 @@ pub fn arrange(position: Position, room: Room) -> List<Spot> {
 
   width = column_gaps * column_step + label_width
   depth = row_gaps * row_step + margin_rows
-  left = 2 + offset(2 + focus.column * column_step, width, room.columns)
+  left = label_width - 2 + offset(2 + focus.column * column_step, width, room.columns)
   top = 1 + offset(1 + focus.row * row_step, depth, room.rows)
   spots.map(spot => {
     Spot { ..spot, column: left + spot.column * column_step, row: top + spot.row * row_step }
@@ -93,6 +98,7 @@ fn step(space: Int, gaps: Int, least: Int, most: Int) -> Int {
 fn offset(focus: Int, extent: Int, space: Int) -> Int {
   claim if 0 <= focus < extent and space > 0 { 0 <= result + focus < space }
   claim if 2 <= focus <= extent - 2 and space >= 4 { 2 <= result + focus <= space - 2 }
+  claim if 2 <= focus <= extent - 3 and space >= 5 { result + focus <= space - 3 }
   claim if extent <= space { 0 <= result and result + extent <= space }
 
   if extent <= space { (space - extent) / 2 } else { (space / 2 - focus).clamp(space - extent, 0) }
