@@ -54,7 +54,9 @@ pub type Attempt {
   }
   claim if @shows_hint { @has_had_hint }
 
+// If the tree has no nodes, the cursor waits where the root would be.
 pub spec fn is_on_a_node(position: Position) -> Bool {
+  if position.tree is :empty { return position.cursor.size == 0 }
   subtree(position.tree, position.cursor) is not :empty
 }
 
@@ -154,7 +156,7 @@ pub fn Attempt.walk_to_taller_child(edit self) {
   proof one_step_down(@position.tree, route, :left)
   proof one_step_down(@position.tree, route, :right)
   selected = @position.selected()
-  if selected.height() == 1 { fail Refusal.at_leaf }
+  if selected.height() <= 1 { fail Refusal.at_leaf }
   @walk_down(if selected.lean(:left) >= 0 { :left } else { :right })
 }
 

@@ -103,3 +103,15 @@ test "after any steps the cursor is on a node, and the hints lead out" (
     expect attempt.outcome() is :skipped | :hinted
   }
 }
+
+test "an empty tree is solved, and nothing can be done to it" {
+  var attempt = Attempt.new(Problem.new(tree_of([5]), :delete(5)))
+  expect attempt.is_solved() and attempt.has_textbook_tree()
+  expect attempt.walk_up() fails :at_root
+  expect attempt.walk_down(:left) fails :no_child(:left)
+  expect attempt.walk_to_taller_child() fails :at_leaf
+  expect attempt.rotate(:left) fails :already_balanced
+  expect attempt.ask_for_hint() fails :already_balanced
+  expect attempt.undo() fails :nothing_to_undo
+  expect attempt == Attempt.by_the_textbook(attempt.problem)
+}

@@ -11,8 +11,14 @@ const red_style = Style { color: :numbered(231), background: :red, bold: true }
 pub const alarm_style = Style { color: :red, bold: true }
 pub const hint_style = Style { color: :yellow, bold: true }
 
+const empty_notice = "The tree is empty."
+
 // Each mark has a shape as well as a color, so that it shows on a terminal with no colors.
 pub fn draw_tree(edit frame: Frame, spots: [Spot], marks: Marks) {
+  if spots.is_empty() {
+    frame.put((frame.columns - empty_notice.size) / 2, frame.rows / 2, empty_notice, Style {})
+  }
+
   for spot in spots {
     parent = spots.first_where(other => other.value == spot.parent) else continue
     draw_branch(edit frame, parent, spot)

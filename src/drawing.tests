@@ -115,3 +115,7 @@ test "counts of three digits fit in 20 columns" {
   spots = arrange(position, Room { columns: 20, rows: 24, usual_height: 1 })
   expect describe_hidden(spots, Marks {}, 20, 24) == "↑↓←→395 (393 red)"
 }
+
+test "an empty tree says so" {
+  expect paint(:empty, [], 20, 1).text().trim() == "The tree is empty."
+}

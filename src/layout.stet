@@ -46,12 +46,13 @@ pub fn arrange(position: Position, room: Room) -> List<Spot> {
 
   // The selected node is in view, however lopsided the tree is, in any room that can hold a node.
   spec widest = if in_order(position.tree).all(value => value < 100) { 4 } else { 5 }
-  claim if room.columns >= widest and room.rows >= 1 {
+  claim if room.columns >= widest and room.rows >= 1 and position.tree is not :empty {
     any spot in result {
       spot.value == subtree(position.tree, position.cursor).value() and is_in_view(spot, room)
     }
   }
 
+  if position.tree is :empty { return [] }
   var spots = List<Spot>()
   add_on_grid(edit spots, position.tree, none, 0)
   selected = position.selected().value()

@@ -35,7 +35,9 @@ pub fn slide(from: Position, to: Position, room: Room, elapsed: Duration) -> Lis
 
   time = min(elapsed.float_seconds() / slide_time.float_seconds(), 1.0)
   eased = time * time * (3.0 - 2.0 * time)
-  starts = arrange(from, room)
+
+  // The first node has nowhere to slide from.
+  starts = arrange(if from.tree is :empty { to } else { from }, room)
   arrange(to, room).map(end => {
     // A new leaf grows out of its parent.
     start = starts.first_where(spot => spot.value == end.value)

@@ -19,3 +19,11 @@ test "an insertion or a deletion ends with every node in its place" (case: Case,
   to = Position { tree: problem.changed, cursor: [] }
   expect slide(before_change(problem), to, room, each(400ms, 1h)) == arrange(to, room)
 }
+
+test "the first node appears in its place, and the last one just goes" {
+  (empty, one) =
+    (Position { tree: :empty, cursor: [] }, Position { tree: tree_of([7]), cursor: [] })
+  time = each(0ms, 200ms, 400ms)
+  expect slide(empty, one, room, time) == arrange(one, room)
+  expect slide(one, empty, room, time).is_empty()
+}

@@ -177,7 +177,10 @@ fn Screen.marks(self) -> Marks {
 
 fn cursor_line(desk: Desk) {
   selected = desk.shown().position.selected()
-  if desk.refusal is some(refusal) {
+  if selected is :empty {
+    // The board says that the tree is empty, which is also why no key acts on it.
+    ui.label("")
+  } else if desk.refusal is some(refusal) {
     ui.label(coach.describe_refusal(refusal, selected), style: Style {
       color: :magenta,
       bold: true,
