@@ -78,7 +78,7 @@ pub fn Attempt.new(take problem: Problem) -> Attempt {
 }
 
 // The attempt of a student who makes just the textbook's rotations.
-pub fn Attempt.by_the_textbook(problem: Problem) -> Attempt {
+pub fn Attempt.by_the_textbook(take problem: Problem) -> Attempt {
   claim result.problem == problem and result.position.tree == problem.answer
   claim result.rotations == problem.par() and result.history.size == problem.par()
   claim every done, earlier in result.history {

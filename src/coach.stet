@@ -1,7 +1,9 @@
 // What the program says to the student.
 import ./app { Command, Verdict, commands_for }
 import ./attempt { Attempt, Position, Refusal }
+import ./desk { Work }
 import ./hints { Hint }
+import ./homework { Ending }
 import ./problems { Problem }
 import ./syllabus { Case, Lesson }
 import ./tree { Move, Side, Tree }
@@ -13,6 +15,8 @@ pub table tip(lesson: Lesson) -> Str {
   :cascades      => "A repair can make its subtree shorter, and turn a node above it red. Work from the bottom up."
   :long_cascades => "One deletion can need repairs all the way to the root. Work from the bottom up."
 }
+
+pub const homework_tip = "Start at the lowest red node, and work from the bottom up."
 
 fn value_of(node: Tree) -> Int { node.value() else panic("there's no node to talk about") }
 
@@ -49,7 +53,7 @@ pub fn describe_node(node: Tree) -> Text {
   "On {value_of(node)}: left height {left}, right height {right}"
 }
 
-pub fn describe_refusal(refusal: Refusal, selected: Tree) -> Text {
+pub fn describe_refusal(refusal: Refusal, selected: Tree, work: Work) -> Text {
   value = value_of(selected)
   match refusal {
     :at_root => "{value} is the root."
@@ -58,6 +62,9 @@ pub fn describe_refusal(refusal: Refusal, selected: Tree) -> Text {
     :nothing_to_lift(direction) =>
       "Rotating {direction.name} lifts the {direction.opposite().name} child, and {value} has none."
     :nothing_to_undo => "There's no rotation to undo."
+    :already_balanced if work is :homework(_) => "It's balanced already."
+    :not_balanced if work is :homework(_) =>
+      "It isn't balanced yet. Press h for a hint, or s to have it solved."
     :already_balanced => "It's balanced already. Press Enter, or u to try another way."
     :not_balanced => "It isn't balanced yet. Press h for a hint, or s to skip it."
     :balance_first => "Balance the tree first."
@@ -136,4 +143,12 @@ pub fn look_ahead(verdict: Verdict, case: Case) -> Text {
   if verdict.outcome is not :clean { text.add(" You'll see more of those.") }
   if verdict.opened is some(lesson) { text.add(" A new lesson is open: {lesson.title}!") }
   text
+}
+
+pub fn describe_ending(ending: Ending) -> Text {
+  match ending {
+    :same => "This is the textbook's tree for the whole list."
+    :different(step) =>
+      "This isn't the textbook's tree for the whole list. First difference: step {step}."
+  }
 }

@@ -1,36 +1,46 @@
 // What's in front of the student: their own work, or the textbook's tree laid over it.
 import ./app { App, Command }
 import ./attempt { Attempt, Refusal }
+import ./homework { Homework }
 import ./tree { is_avl }
 
+pub type Work = lessons(App) | homework(Homework)
+
+pub fn Work.attempt(self) -> read Attempt {
+  match self {
+    :lessons(app) => app.attempt
+    :homework(homework) => homework.attempt
+  }
+}
+
 pub type Desk {
-  pub app: App,
+  pub work: Work,
   // The textbook's attempt at the same problem, while the student is looking at it.
   pub readonly textbook: Attempt? = none,
   // Why the last key did nothing.
   pub readonly refusal: Refusal? = none,
 }
 
-pub fn Desk.new(take app: App) -> Desk { Desk { app } }
+pub fn Desk.new(take work: Work) -> Desk { Desk { work } }
 
 // The attempt that's on the screen.
 pub fn Desk.shown(self) -> read Attempt {
-  if @textbook is some(textbook) { textbook } else { @app.attempt }
+  if @textbook is some(textbook) { textbook } else { @work.attempt() }
 }
 
 pub fn Desk.toggle_textbook(edit self) {
-  spec own = old @app.attempt
+  spec own = (old @work).attempt()
 
   // The student's tree, cursor and progress are left as they are.
-  claim identical(@app, old @app)
+  claim identical(@work, old @work)
   claim (@textbook is not none) == (old @textbook is none and is_avl(own.position.tree))
   claim if @textbook is some(textbook) { textbook.position.tree == own.problem.answer }
 
   @refusal = none
   if @textbook is not none {
     @textbook = none
-  } else if @app.attempt.is_solved() {
-    var textbook = Attempt.by_the_textbook(@app.attempt.problem)
+  } else if @work.attempt().is_solved() {
+    var textbook = Attempt.by_the_textbook(@work.attempt().problem)
     textbook.walk_to_root()
     @textbook = textbook
   } else {
@@ -41,25 +51,36 @@ pub fn Desk.toggle_textbook(edit self) {
 pub fn Desk.run(edit self, command: Command) {
   // No command changes the textbook's tree, or reaches the work beneath it.
   claim @textbook?.position.tree == (old @textbook)?.position.tree
-  claim if old @textbook is not none { identical(@app, old @app) }
+  claim if old @textbook is not none { identical(@work, old @work) }
 
+  if @ignores(command) { return }
+  @refusal = none
+  @carry_out(command) catch refusal { @refusal = refusal }
+}
+
+// These do nothing at all, and so leave even the last refusal on the screen.
+fn Desk.ignores(self, command: Command) -> Bool {
+  if @textbook is not none { return command is :rotate(_) | :undo | :hint | :skip | :next }
+  command is :next and @work is :homework(homework) and homework.is_done()
+}
+
+fn Desk.carry_out(edit self, command: Command) {
   if edit @textbook is some(textbook) {
-    {
-      match command {
-        :walk_up => textbook.walk_up()
-        :walk_down(side) => textbook.walk_down(side)
-        :walk_to_taller_child => textbook.walk_to_taller_child()
-        :rotate(_) | :undo | :hint | :skip | :next => return
-      }
-
-      @refusal = none
-    } catch refusal {
-      @refusal = refusal
+    match command {
+      :walk_up => textbook.walk_up()
+      :walk_down(side) => textbook.walk_down(side)
+      :walk_to_taller_child => textbook.walk_to_taller_child()
+      :rotate(_) | :undo | :hint | :skip | :next => panic("the textbook's tree is only walked")
     }
 
     return
   }
 
-  @app.run(command)
-  @refusal = @app.refusal
+  match edit @work {
+    :lessons(app) => {
+      app.run(command)
+      if app.refusal is some(refusal) { fail refusal }
+    }
+    :homework(homework) => homework.run(command)
+  }
 }

@@ -45,10 +45,11 @@ fn save(place: Place, edit app: App) {
 
 // Practice goes on after a failure, and the save is tried again.
 fn autosave(place: Place, edit state: Screen) {
+  :lessons(app) = edit state.desk.work else panic("only lessons are saved")
   delay = if state.save_error is none { save_delay } else { retry_delay }
-  if not state.desk.app.unsaved.is_empty() and ui.every("save after {delay}", delay) {
+  if not app.unsaved.is_empty() and ui.every("save after {delay}", delay) {
     state.save_error = none
-    save(place, edit state.desk.app) catch e {
+    save(place, edit app) catch e {
       // The path would push the reason off the screen. It's printed if the last save fails too.
       state.save_error = if e is io.Error(failure) { "{failure.reason}" } else { "{e}" }
     }
@@ -79,12 +80,16 @@ fn practice(options: Options) -> ui.Ending {
   }
 
   seed = options.seed else Random.bytes(8).load_le64(0)
-  var state = Screen { desk: Desk.new(App.new(progress, seed, uuid.v4(Random.bytes(16)))) }
+  var state = Screen {
+    desk: Desk.new(:lessons(App.new(progress, seed, uuid.v4(Random.bytes(16))))),
+  }
+
   ending = run_on_screen(place, edit state) catch e {
     fail Failure { message: "can't use the terminal: {e}" }
   }
 
-  save(place, edit state.desk.app) catch e { fail Failure { message: "can't save progress: {e}" } }
+  :lessons(app) = edit state.desk.work else panic("only lessons are saved")
+  save(place, edit app) catch e { fail Failure { message: "can't save progress: {e}" } }
   ending
 }
 

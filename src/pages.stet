@@ -1,6 +1,7 @@
 // The two pages that open over the tree: how to play, and how the student is doing.
 import extra/term_ui as ui
 import extra/tui { Style }
+import ./desk { Work }
 import ./progress { Progress, passes_to_learn }
 import ./syllabus { Case }
 
@@ -24,34 +25,50 @@ const diagram_and_keys = """
   l r  rotate left or right
   u    undo a rotation
   h    show a hint
-  s    skip this tree
   t    show the textbook's tree, once yours is balanced
+  """
+
+const lesson_help = """
+  s    skip this tree
   p    show your progress
+
+  To work your own homework, start with --steps "30 10 20 d30".
+  """
+
+const homework_help = """
+  s    solve this step with the textbook's rotations, in place of yours
+
+  Once the tree is balanced, Enter or Space makes the next of your steps.
+  Homework doesn't count toward the lessons, and isn't saved.
   """
 
 // Returns false once the student closes it.
-pub fn show(page: Page, progress: Progress) -> Bool {
+pub fn show(page: Page, work: Work) -> Bool {
   var is_open = true
   title = if page is :help { "How to play" } else { "Progress" }
   ui.dialog(page.name, title, width: :fixed(76), () => {
-    match page {
-      :help => how_to_play()
-      :progress => report(progress)
+    match (page, work) {
+      (:help, :lessons(_)) => how_to_play(lesson_help)
+      (:help, :homework(_)) => how_to_play(homework_help)
+      (:progress, :lessons(app)) => report(app.progress)
+      (:progress, :homework(_)) => panic("homework has no progress")
     }
 
     ui.label("")
     ui.label("Esc closes this.", style: Style { dim: true })
-    for key in [tui.Key.escape, :enter, :char(' '), :char('?'), :char('p'), :char('q')] {
+    for key in [tui.Key.escape, :enter, :char(' '), :char('?'), :char('q')] {
       if ui.is_pressed(key) { is_open = false }
     }
+
+    if work is :lessons(_) and ui.is_pressed(:char('p')) { is_open = false }
   })
 
   is_open
 }
 
-fn how_to_play() {
+fn how_to_play(last_lines: Str) {
   ui.text(rules)
-  for line in diagram_and_keys.lines() { ui.label(line) }
+  for line in diagram_and_keys.lines() + last_lines.lines() { ui.label(line) }
 }
 
 pub fn pips(done: Int, total: Int) -> Text { "●".repeat(done) + "○".repeat(total - done) }

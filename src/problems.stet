@@ -25,7 +25,7 @@ pub type Problem {
     }
   }
 
-pub fn Problem.new(before: Tree, change: Change) -> Problem {
+pub fn Problem.new(take before: Tree, change: Change) -> Problem {
   proved require is_search_tree(before) and is_avl(before)
   claim result.before == before and result.change == change
   claim result.repair == textbook_repair(result.changed)

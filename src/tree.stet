@@ -170,18 +170,16 @@ pub fn Tree.moves(self) -> List<Move> {
 }
 
 // Adds a leaf, without rebalancing. A value that's already there changes nothing.
-pub fn Tree.inserted(self, new: Int) -> Tree {
-  claim if is_search_tree(self) { is_search_tree(result) }
+pub fn Tree.inserted(take self, new: Int) -> Tree {
+  claim if is_search_tree(old self) { is_search_tree(result) }
   claim every value: Int {
-    in_order(result).has(value) == (in_order(self).has(value) or value == new)
+    in_order(result).has(value) == (in_order(old self).has(value) or value == new)
   }
 
-  match self {
-    :empty => :node(:empty, new, :empty)
-    :node(left, value, right) if new < value => :node(left.inserted(new), value, right)
-    :node(left, value, right) if new > value => :node(left, value, right.inserted(new))
-    else => self
-  }
+  :node(left, value, right) = take self else return :node(:empty, new, :empty)
+  if new < value { return :node(left.inserted(new), value, right) }
+  if new > value { return :node(left, value, right.inserted(new)) }
+  :node(left, value, right)
 }
 
 // Removes a value, without rebalancing. A node with two children is replaced by its successor.

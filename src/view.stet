@@ -1,10 +1,12 @@
 // What the screen shows, and what each key does.
 import extra/term_ui as ui
 import extra/tui { Frame, Key, Run, Style }
-import ./app { Command }
+import ./app { App, Command }
+import ./attempt { Attempt }
 import ./coach
-import ./desk { Desk }
+import ./desk { Desk, Work }
 import ./drawing { Marks, alarm_style, hint_style }
+import ./homework { Homework }
 import ./layout { Room, Spot }
 import ./motion { Motion }
 import ./pages { Page, pips }
@@ -19,6 +21,8 @@ const textbook_style = Style { color: :blue, bold: true }
 // Advice takes three rows of 80 columns, and can be three paragraphs in any width.
 const advice_cells = 240
 const advice_paragraphs = 3
+
+const go_on = "Press Enter to go on."
 
 const frame_time = 25ms
 
@@ -55,7 +59,10 @@ pub fn show(edit screen: Screen) {
   }
 
   if not is_looking and ui.is_pressed(:char('?')) { screen.page = :help }
-  if not is_looking and ui.is_pressed(:char('p')) { screen.page = :progress }
+  if not is_looking and screen.desk.work is :lessons(_) and ui.is_pressed(:char('p')) {
+    screen.page = :progress
+  }
+
   if ui.is_pressed(:char('q')) { ui.quit() }
 
   if screen.motion is not :still and ui.every("frame", frame_time) {
@@ -65,7 +72,7 @@ pub fn show(edit screen: Screen) {
   desk = screen.desk
   is_announcing = screen.motion is :announcing(_)
   ui.with_size((columns, rows) => {
-    lesson_line(desk.app.progress)
+    title_line(desk.work)
     if screen.save_error is some(reason) {
       ui.label("Progress isn't saved: {reason}", style: alarm_style)
     }
@@ -79,13 +86,11 @@ pub fn show(edit screen: Screen) {
     now = ui.elapsed()
     ui.canvas((edit frame) => draw_board(edit frame, screen, now))
     if is_announcing { ui.label("") } else { cursor_line(desk) }
-    advice_area(desk, columns, rows)
+    advice_area(screen, columns, rows)
     key_line(desk, columns)
   })
 
-  if screen.page is some(page) and not pages.show(page, screen.desk.app.progress) {
-    screen.page = none
-  }
+  if screen.page is some(page) and not pages.show(page, screen.desk.work) { screen.page = none }
 }
 
 fn Screen.run(edit self, command: Command, now: Duration) {
@@ -110,13 +115,21 @@ fn Screen.toggle_textbook(edit self, now: Duration) {
   }
 }
 
-fn lesson_line(progress: Progress) {
+fn title_line(work: Work) {
+  title = match work {
+    :lessons(app) => lesson_title(app.progress)
+    :homework(homework) => "Step {homework.step} of {homework.assignment.steps.size}"
+  }
+
+  ui.row(style: Style { reverse: true }, () => ui.label(" {title}"))
+}
+
+fn lesson_title(progress: Progress) -> Text {
   lesson = progress.lesson()
   cases = Case.all.filter(case => case.lesson == lesson)
   passes = cases.sum(case => progress.standing(case).passes)
-  title = "Lesson {Int(lesson) + 1} of {Lesson.all.size}: {lesson.title}"
   learned = pips(passes, cases.size * passes_to_learn)
-  ui.row(style: Style { reverse: true }, () => ui.label(" {title}  {learned}"))
+  "Lesson {Int(lesson) + 1} of {Lesson.all.size}: {lesson.title}  {learned}"
 }
 
 fn task_line(desk: Desk) {
@@ -181,7 +194,7 @@ fn cursor_line(desk: Desk) {
     // The board says that the tree is empty, which is also why no key acts on it.
     ui.label("")
   } else if desk.refusal is some(refusal) {
-    ui.label(coach.describe_refusal(refusal, selected), style: Style {
+    ui.label(coach.describe_refusal(refusal, selected, desk.work), style: Style {
       color: :magenta,
       bold: true,
     })
@@ -190,33 +203,53 @@ fn cursor_line(desk: Desk) {
   }
 }
 
-fn advice_area(desk: Desk, columns: Int, rows: Int) {
-  (runs, width) = (advice(desk), max(columns, 1))
+fn advice_area(screen: Screen, columns: Int, rows: Int) {
+  (runs, width) = (advice(screen), max(columns, 1))
 
   // A fixed height keeps the tree still while the advice changes. Only what's said of a finished
   // repair can take more, as it may when a lesson opens.
   var height = max(advice_cells.ceil_div(width), advice_paragraphs)
-  if desk.shown().is_solved() { height = max(height, tui.wrap(runs, width).size) }
+  if screen.desk.shown().is_solved() { height = max(height, tui.wrap(runs, width).size) }
 
   // The paragraphs are one element, which is cut from the end if it's short of rows. Several would
   // each be cut, and the first is the one that says what to press.
   ui.column(height: :fixed(min(height, rows / 4)), () => ui.styled_text(runs))
 }
 
-fn advice(desk: Desk) -> List<Run> {
-  (app, attempt) = (desk.app, desk.shown())
-  if desk.textbook is not none {
-    [Run { text: coach.list_rotations(attempt) }]
-  } else if attempt.hint() is some(hint) {
+fn advice(screen: Screen) -> List<Run> {
+  attempt = screen.desk.shown()
+  if screen.desk.textbook is not none { return [Run { text: coach.list_rotations(attempt) }] }
+  if attempt.hint() is some(hint) {
     instruction = coach.instruct(hint, attempt.position)
-    headed(instruction, hint_style, coach.explain(hint, attempt.position.tree))
-  } else if attempt.is_solved() and app.verdict is some(verdict) {
-    outlook = coach.look_ahead(verdict, app.case)
-    details = "{coach.compare_counts(attempt)} Press Enter to go on.\n{outlook}"
-    headed(coach.compare_trees(attempt), success_style, details)
+    return headed(instruction, hint_style, coach.explain(hint, attempt.position.tree))
+  }
+
+  match screen.desk.work {
+    :lessons(app) => lesson_advice(app)
+    // The tree on the screen is still the one from before the step.
+    :homework(_) if screen.motion is :announcing(_) => []
+    :homework(homework) => homework_advice(homework)
+  }
+}
+
+fn lesson_advice(app: App) -> List<Run> {
+  if app.attempt.is_solved() and app.verdict is some(verdict) {
+    summary(app.attempt, "{go_on}\n{coach.look_ahead(verdict, app.case)}")
   } else {
     [Run { text: coach.tip(app.progress.lesson()) }]
   }
+}
+
+fn homework_advice(homework: Homework) -> List<Run> {
+  if not homework.attempt.is_solved() { return [Run { text: coach.homework_tip }] }
+  ending = homework.ending() else return summary(homework.attempt, go_on)
+  summary(homework.attempt, "All steps done.\n{coach.describe_ending(ending)}")
+}
+
+// What's said of a balanced tree.
+fn summary(attempt: Attempt, outlook: Str) -> List<Run> {
+  if attempt.problem.par() == 0 { return headed("No rotation needed.", success_style, outlook) }
+  headed(coach.compare_trees(attempt), success_style, "{coach.compare_counts(attempt)} {outlook}")
 }
 
 fn headed(heading: Str, style: Style, rest: Str) -> List<Run> {
@@ -226,10 +259,11 @@ fn headed(heading: Str, style: Style, rest: Str) -> List<Run> {
 fn key_line(desk: Desk, columns: Int) {
   // Only one of these two can act at a time, and there's no room for both.
   aid = if desk.shown().is_solved() { "t textbook" } else { "h hint" }
+  others = if desk.work is :lessons(_) { "s skip  p progress" } else { "s solve" }
   (keys, fewer) = if desk.textbook is not none {
     ("←→↓↑ walk  t or Esc back to your tree  q quit", "t back  q quit")
   } else {
-    ("←→↓↑ walk  l/r rotate  u undo  {aid}  s skip  p progress  ? help  q quit", "? help  q quit")
+    ("←→↓↑ walk  l/r rotate  u undo  {aid}  {others}  ? help  q quit", "? help  q quit")
   }
 
   ui.label(if tui.display_width(keys) <= columns { keys } else { fewer }, style: muted)

@@ -1,7 +1,7 @@
 // A Session runs the view with no terminal.
 import uuid
-import ./app { App }
-import ./attempt { Attempt, Position }
+import ./assignment
+import ./attempt { Position }
 import ./helpers { graduate, nodes_of, read_nodes, solve, tree_of, written }
 import ./hints { hint_for }
 import ./model { repair_of }
@@ -15,12 +15,23 @@ type Player { screen: Screen, session: ui.Session }
 
 fn Player.new(take progress: Progress, seed: u64, size: (Int, Int) = (80, 24)) -> Player {
   Player {
-    screen: Screen { desk: Desk.new(App.new(progress, seed, uuid.nil)) },
+    screen: Screen { desk: Desk.new(:lessons(App.new(progress, seed, uuid.nil))) },
+    session: ui.Session.new(size),
+  }
+}
+
+fn Player.with_homework(steps: Str, from: Str? = none, size: (Int, Int) = (80, 24)) -> Player {
+  Player {
+    screen: Screen { desk: Desk.new(:homework(Homework.new(assignment.parse(from, steps)))) },
     session: ui.Session.new(size),
   }
 }
 
 fn Player.attempt(self) -> read Attempt { @screen.desk.shown() }
+
+fn Player.app(self) -> App {
+  if @screen.desk.work is :lessons(app) { app } else { panic("this is homework") }
+}
 
 fn Player.tree(self) -> Text { written(@attempt().position.tree) }
 
@@ -162,6 +173,7 @@ test "the help fits, and takes the keys until it's closed" {
   before = player.press("")
   help = player.press("?→→l")
   expect help.contains("show your progress") and help.contains("Esc closes this.")
+  expect help.contains("show the textbook's tree") and help.contains("--steps")
   expect player.press("\x1b") == before
 }
 
@@ -366,12 +378,12 @@ test "t shows the textbook's tree and its rotations, and then the student's tree
 test "the arrows walk the textbook's tree, and other keys do nothing there" {
   var player = Player.new(Progress {}, 1)
   own = player.press("l")
-  app = copy player.screen.desk.app
+  app = player.app()
   expect player.press("t↑").contains("67 is the root.")
   expect player.press("↓←").contains("On 83")
   screen = player.press("↑")
   for key in ["l", "r", "u", "h", "s", "\r", " ", "p", "?"] { expect player.press(key) == screen }
-  expect player.press("t") == own and player.screen.desk.app.unsaved == app.unsaved
+  expect player.press("t") == own and player.app().unsaved == app.unsaved
   expect app.unsaved.map(finished => (finished.case, finished.outcome)) == [(:right_right, :clean)]
 }
 
@@ -381,7 +393,7 @@ test "while a node is red, t only says to balance the tree first" {
   expect screen.contains("Balance the tree first.") and not screen.contains("textbook")
   expect player.tree() == "67(64,83(-,85(-,86)))"
   _ = player.press("l")
-  expect player.screen.desk.app.verdict?.outcome == :clean
+  expect player.app().verdict?.outcome == :clean
 }
 
 test "a repair is compared with the textbook's by its tree, and both counts are given" {
@@ -403,7 +415,7 @@ test "the longest summary of a lesson's repair shows whole, above the whole tree
   var player = Player.new(progress, seed, (each(80, 120, 300), 24))
   player.screen.save_error = "the disk is full"
   player.tangle(List.filled(32, Side.right))
-  solve(edit player.screen.desk.app)
+  if edit player.screen.desk.work is :lessons(app) { solve(edit app) }
 
   screen = unwrapped(player.press(""))
   attempt = copy player.attempt()
@@ -413,4 +425,103 @@ test "the longest summary of a lesson's repair shows whole, above the whole tree
       + "You'll see more of those. A new lesson is open: Deletions with three repairs!"
   )
   expect read_nodes(player.frame()) == nodes_of(attempt.position, none)
+}
+
+const whole_list = "This is the textbook's tree for the whole list."
+
+test "homework goes step by step, and ends on the textbook's tree" {
+  var player = Player.with_homework("30,10,20")
+  announced = player.tap("")
+  expect announced.contains("Inserting 30…") and not announced.contains("No rotation needed.")
+  for step, key in ["", " "] {
+    screen = player.press(key)
+    expect screen.starts_with(" Step {step + 1} of 3") and screen.contains("No rotation needed.")
+    expect not screen.contains("Same tree") and not screen.contains("All steps done.")
+  }
+
+  expect player.press("\r").contains("Step 3 of 3")
+  expect read_nodes(player.frame()).filter(node => node.is_painted_red).map(node => node.label)
+    == ["[30]"]
+  expect player.press("\r").contains("It isn't balanced yet. Press h for a hint, or s to have it")
+  expect player.press("t").contains("Balance the tree first.") and player.tree() == "30(10(-,20),-)"
+
+  end = player.press("←l↑r")
+  expect player.tree() == "20(10,30)" and end.contains(same_tree) and end.contains(whole_list)
+  expect end.contains("You took 2 rotations, and the textbook takes 2. All steps done.")
+  expect player.press("t").contains("Its rotations: left at 10, right at 30.")
+  refused = player.press("tl")
+  expect refused.contains("It's balanced already.") and not refused.contains("Enter")
+  expect player.press(each("\r", " ", "p")) == refused
+}
+
+test "homework goes on from the student's own tree, and the end names where it differed" {
+  var player = Player.with_homework("20 10 30 40 50 60")
+  own = player.press("\r\r\r\rl")
+  expect player.tree() == "30(20(10,-),40(-,50))" and own.contains(different_tree)
+  expect player.press("t").contains("Its rotations: left at 30.")
+  expect player.tree() == "20(10,40(30,50))" and player.press("t") == own
+
+  _ = player.press("\r")
+  expect read_nodes(player.frame()).filter(node => node.is_painted_red).map(node => node.label)
+    == ["(40)"]
+  end = player.press("→l")
+  expect player.tree() == "30(20(10,-),50(40,60))" and end.contains(same_tree)
+  expect end.contains(
+    "This isn't the textbook's tree for the whole list. First difference: step 5."
+  )
+}
+
+test "a tree that differed along the way can end as the textbook's" {
+  var player = Player.with_homework("20 10 30 40 50 25")
+  end = player.press("\r\r\r\rl\r")
+  expect player.tree() == "30(20(10,25),40(-,50))" and end.contains("No rotation needed.")
+  expect end.contains("All steps done.") and end.contains(whole_list)
+  expect player.press("t").contains("Its rotations: none.")
+}
+
+test "s makes the textbook's rotations, and undo takes back the end" {
+  var player = Player.with_homework("3 2 1 4 5 6 7 16 15 14 13 12 11 10 8 9")
+  end = player.press("s\r".repeat(16))
+  expect player.tree() == "7(4(2(1,3),6(5,-)),13(11(9(8,10),12),15(14,16)))"
+  expect end.contains("All steps done.") and end.contains(whole_list)
+
+  undone = player.press("u")
+  expect player.tree() == "7(4(2(1,3),6(5,-)),13(11(10(9(8,-),-),12),15(14,16)))"
+  expect not undone.contains("All steps done.") and not undone.contains("whole list")
+  expect player.press("s") == end
+}
+
+test "hints repair a deletion from a given tree, whose values are drawn whole" {
+  var player = Player.with_homework("d100", from: "100 20 300 5 60 400 40")
+  expect player.press("").contains("Deleted 100, and 300 took its place. 1 node is red.")
+  expect read_nodes(player.frame()).any(node => node.label == "[300]" and node.is_painted_red)
+  for rotation in ["left at 20", "right at 300"] {
+    expect player.press("h").contains("Hint: rotate {rotation}.")
+    _ = player.follow_hint()
+    expect read_nodes(player.frame()) == nodes_of(player.attempt().position, none)
+  }
+
+  expect player.tree() == "60(20(5,40),300(-,400))"
+}
+
+test "no key harms an empty tree" {
+  var player = Player.with_homework("0 d0 999")
+  empty = player.press("\r")
+  expect empty.contains("Step 2 of 3") and empty.contains("The tree is empty.")
+  for key in ["↑", "↓", "←", "→", "l", "r", "u", "h", "s", "t↑↓←→t"] {
+    expect player.press(key) == empty
+  }
+
+  expect player.press("t").contains("The tree is empty.")
+  _ = player.press("t\r")
+  expect read_nodes(player.frame()).map(node => node.label) == ["[999]"]
+}
+
+test "homework's help fits, and neither it nor the screen offers p" {
+  var player = Player.with_homework("1")
+  expect not player.press("").contains("progress")
+  help = player.press("?")
+  expect help.contains("solve this step") and help.contains("show the textbook's tree")
+  expect help.contains("Esc closes this.") and not help.contains("progress")
+  expect player.press("p") == help
 }
