@@ -8,7 +8,9 @@ import terminal
 import uuid
 import extra/term_ui as ui
 import ./app { App }
+import ./assignment { Assignment }
 import ./desk { Desk }
+import ./homework { Homework }
 import ./storage { Place }
 import ./view { Screen }
 
@@ -18,9 +20,13 @@ claim never uses files except [storage.default_place, storage.load, storage.save
 data Options {
   progress: cli.File?,  // keep progress in FILE, in place of the usual one
   seed: u64?,           // draw the same exercises as another run with this seed and progress
-}
+  steps: cli.AnyText?,  // work your own list, such as "30 10 20 d30", where d deletes
+  from: cli.AnyText?,   // start --steps from these values, inserted with no rotations
+} where from is none or steps is not none, "--from needs --steps"
 
-Options is cli.Cli { progress as "--progress FILE", seed as "--seed N" }
+Options is cli.Cli {
+  progress as "--progress FILE", seed as "--seed N", steps as "--steps LIST", from as "--from LIST"
+}
 
 // How long the program has to finish after a signal such as SIGTERM.
 const time_to_stop = 5s
@@ -57,13 +63,15 @@ fn autosave(place: Place, edit state: Screen) {
 }
 
 // Takes over the terminal, runs the view until it ends, and then puts the terminal back.
-fn run_on_screen(place: Place, edit state: Screen) -> ui.Ending {
+fn run_on_screen(
+  edit state: Screen,
+  show: concurrent fn(edit Screen, edit ui.ViewProvider),
+) -> ui.Ending {
   (ending, received) = terminal.full_screen(time_to_stop, screen => with ScreenIo = screen.io() {
-    ui.run(edit state, (edit draft, edit provider) => with ui.View = edit provider {
-      view.show(edit draft)
-      autosave(place, edit draft)
-    })
-  })
+    ui.run(edit state, (edit draft, edit provider) => show(edit draft, edit provider))
+  }) catch e {
+    fail Failure { message: "can't use the terminal: {e}" }
+  }
 
   // If a signal stopped the program, it exits by that signal once main has returned.
   if received is some(signal) { Signals.exit_with_signal(signal) }
@@ -84,9 +92,10 @@ fn practice(options: Options) -> ui.Ending {
     desk: Desk.new(:lessons(App.new(progress, seed, uuid.v4(Random.bytes(16))))),
   }
 
-  ending = run_on_screen(place, edit state) catch e {
-    fail Failure { message: "can't use the terminal: {e}" }
-  }
+  ending = run_on_screen(edit state, (edit draft, edit provider) => with ui.View = edit provider {
+    view.show(edit draft)
+    autosave(place, edit draft)
+  })
 
   :lessons(app) = edit state.desk.work else panic("only lessons are saved")
   save(place, edit app) catch e { fail Failure { message: "can't save progress: {e}" } }
@@ -97,9 +106,33 @@ fn progress_place(options: Options) -> Place {
   if options.progress is some(file) { Place { file: file.path() } } else { storage.default_place() }
 }
 
+fn do_homework(take list: Assignment) -> ui.Ending {
+  // Saved progress is neither read nor written.
+  claim never uses files
+
+  var state = Screen { desk: Desk.new(:homework(Homework.new(list))) }
+  run_on_screen(edit state, (edit draft, edit provider) => with ui.View = edit provider {
+    view.show(edit draft)
+  })
+}
+
+fn run(options: Options) -> ui.Ending {
+  claim if options.steps is not none { practice never called }
+  claim never uses files except [practice]
+
+  steps = options.steps else return practice(options)
+  do_homework(assignment.parse(options.from?.text(), steps.text()))
+}
+
 fn main() -> u8 {
   options = cli.read<Options>("rotations") catch e { return cli.report(e) }
-  ending = practice(options) catch failure { return io.report(1, "rotations: {failure.message}") }
+  ending = run(options) catch e {
+    return match e {
+      assignment.Mistake(mistake) => io.report(2, "rotations: {mistake.message()}")
+      Failure(failure) => io.report(1, "rotations: {failure.message}")
+    }
+  }
+
   match ending {
     :quit => 0
     :interrupted => 130  // as a shell reports Ctrl-C

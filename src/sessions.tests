@@ -337,3 +337,60 @@ test "whatever stops a save, its whole reason fits on 80 columns" with scenarios
     expect screen(window).contains("{reason}")
   })
 }
+
+test "homework neither reads nor writes saved progress" with scenarios {
+  (path, options) = each((file, ""), ("mine.json", "--progress mine.json --seed 3"))
+  on_a_machine(() => {
+    write_file(path, "broken")
+    window = open_window("--steps 0,d0,999 {options}")
+    window.type_text("\r")
+    wait_for(window, "Deleted 0.")
+    window.type_text("lruhstt\r")
+    wait_for(window, "[999]")
+    expect quit(window) == 0 and read_file(path) == "broken"
+  })
+}
+
+test "homework doesn't even make the program's folder" with scenarios {
+  on_a_machine(() => {
+    window = open_window("--from 2,1,3,4 --steps 5")
+    window.type_text("s")
+    wait_for(window, "All steps done.")
+    expect quit(window) == 0
+    main_host().edit_disk(disk => expect not disk.is_folder("/home/ann/.local/state/rotations"))
+  })
+}
+
+test "a bad list is refused before the screen opens" with scenarios {
+  (arguments, message) = each(
+    (`--steps "5 7 5"`, "step 3, 5, inserts a value that's in the tree by then"),
+    (`--steps "5 d5 d5"`, "step 3, d5, deletes a value that isn't in the tree by then"),
+    (`--steps "5 1000 x"`, "step 2, 1000, isn't a value of one to three digits"),
+    (`--steps -x`, "step 1, -x, isn't a value of one to three digits"),
+    (`--steps ""`, "--steps takes 1 to 200 items, not 0"),
+    (`--from "1 2 3" --steps 4`, "--from gives a tree that isn't balanced"),
+    (`--from "2 1 3"`, "--from needs --steps"),
+  )
+
+  on_a_machine(() => {
+    window = start_command(arguments, has_terminal: true)
+    expect window.wait_for_exit(10s) == 2
+    expect window.terminal_output().contains(message)
+    expect not window.terminal_output().contains("\x1b")
+  })
+}
+
+test "a different tree, and a look at the textbook's, still count as one clean solve"
+    with scenarios {
+  on_a_machine(() => {
+    window = open_window("--seed 1")
+    window.type_text("tl")
+    expect becomes_true(10s, () => saved_passes() == 1)
+    saved = read_file(file)
+    window.type_text("tsh\r")
+    wait_for(window, "left at 83")
+    expect quit(window) == 0 and read_file(file) == saved
+    expect saved_progress().standing(:right_right) == Standing { passes: 1, trouble: 0 }
+    expect saved_progress().last_counted.values() == [1]
+  })
+}
