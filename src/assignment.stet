@@ -41,7 +41,7 @@ pub type Mistake =
 pub fn Mistake.message(self) -> LogLine {
   match self {
     :wrong_length(source, items) => "{source.option} takes 1 to {max_items} items, not {items}"
-    :bad_item(source, number, text, flaw) => "{source.item} {number}, {text}, {flaw.reason}"
+    :bad_item(source, number, text, flaw) => "{source.item} {number} ({text}) {flaw.reason}"
     :unbalanced_start => "--from gives a tree that isn't balanced"
   }
 }

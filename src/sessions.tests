@@ -363,10 +363,10 @@ test "homework doesn't even make the program's folder" with scenarios {
 
 test "a bad list is refused before the screen opens" with scenarios {
   (arguments, message) = each(
-    (`--steps "5 7 5"`, "step 3, 5, inserts a value that's in the tree by then"),
-    (`--steps "5 d5 d5"`, "step 3, d5, deletes a value that isn't in the tree by then"),
-    (`--steps "5 1000 x"`, "step 2, 1000, isn't a value of one to three digits"),
-    (`--steps -x`, "step 1, -x, isn't a value of one to three digits"),
+    (`--steps "5 7 5"`, "step 3 (5) inserts a value that's in the tree by then"),
+    (`--steps "5 d5 d5"`, "step 3 (d5) deletes a value that isn't in the tree by then"),
+    (`--steps "5 1000 x"`, "step 2 (1000) isn't a value of one to three digits"),
+    (`--steps -x`, "step 1 (-x) isn't a value of one to three digits"),
     (`--steps ""`, "--steps takes 1 to 200 items, not 0"),
     (`--from "1 2 3" --steps 4`, "--from gives a tree that isn't balanced"),
     (`--from "2 1 3"`, "--from needs --steps"),
