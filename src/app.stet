@@ -133,7 +133,7 @@ pub fn App.run(edit self, command: Command) {
   }
 
   claim if command is :undo and before.history.last() is some(earlier) {
-    @attempt.position == earlier
+    @attempt.position == earlier.value
   }
 
   // A command that's refused leaves the student's work as it was.

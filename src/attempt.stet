@@ -33,8 +33,9 @@ pub type Outcome =
 pub type Attempt {
   pub readonly problem: Problem,
   pub readonly position: Position,
-  // The position before each rotation that hasn't been undone.
-  pub readonly history: List<Position> = [],
+  // The position before each rotation that hasn't been undone. They're frozen because the screen's
+  // state is copied for every key and frame.
+  pub readonly history: List<Frozen<Position>> = [],
   // This includes the rotations that were undone.
   pub readonly rotations: Size = 0,
   pub readonly has_had_hint: Bool = false,
@@ -45,7 +46,7 @@ pub type Attempt {
   claim every earlier in @history { in_order(earlier.tree) == in_order(@problem.changed) }
   claim is_search_tree(@position.tree)
   // The cursor is on a node, and so is every cursor that an undo could bring back.
-  claim is_on_a_node(@position) and every earlier in @history { is_on_a_node(earlier) }
+  claim is_on_a_node(@position) and every earlier in @history { is_on_a_node(earlier.value) }
   // Nothing takes back a hint or a rotation, so a fumble can't be hidden.
   claim every method {
     @problem == old @problem
@@ -85,10 +86,10 @@ pub fn Attempt.by_the_textbook(take problem: Problem) -> Attempt {
     followed(problem.changed, problem.repair[..done]) == earlier.tree
   }
 
-  var position = Position { tree: problem.changed, cursor: [] }, history = List<Position>()
+  var position = Position { tree: problem.changed, cursor: [] }, history = List<Frozen<Position>>()
   for hint in problem.repair {
     position.cursor = hint.move.route
-    history.push(position)
+    history.push(Frozen.of(position))
     position.tree = position.tree.rotated(hint.move.route, hint.move.direction)
       else panic("a hint can always be followed")
   }
@@ -166,7 +167,7 @@ pub fn Attempt.rotate(edit self, direction: Side) {
   spec asked_for = rotation(old @position.tree, old @position.cursor, direction)
   claim succeeds == (not is_avl(old @position.tree) and asked_for is not none)
   claim if succeeds {
-    @position.tree == asked_for and @history == old @history + [old @position]
+    @position.tree == asked_for and @history == old @history + [Frozen.of(old @position)]
   }
 
   claim if succeeds { @rotations == old @rotations + 1 }
@@ -177,7 +178,7 @@ pub fn Attempt.rotate(edit self, direction: Side) {
   if @is_solved() { fail Refusal.already_balanced }
   after = (copy @position.tree).rotated(@position.cursor, direction)
     else fail Refusal.nothing_to_lift(direction)
-  @history.push(@position)
+  @history.push(Frozen.of(@position))
   @position.tree = after
   @rotations += 1
   @shows_hint = false
@@ -185,11 +186,12 @@ pub fn Attempt.rotate(edit self, direction: Side) {
 
 pub fn Attempt.undo(edit self) {
   claim succeeds == (old @history.size > 0)
-  claim if succeeds { old @history == @history + [@position] }
+  claim if succeeds { old @history == @history + [Frozen.of(@position)] }
   claim @rotations == old @rotations and @has_had_hint == old @has_had_hint
   claim if fails { self == old self }
 
-  @position = @history.pop() else fail Refusal.nothing_to_undo
+  earlier = @history.pop() else fail Refusal.nothing_to_undo
+  @position = earlier.value
   @shows_hint = false
 }
 

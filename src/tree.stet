@@ -100,7 +100,8 @@ pub fn Tree.height(self) -> Int {
 
 // How much taller this side is than the other one.
 pub fn Tree.lean(self, side: Side) -> Int {
-  @child(side).height() - @child(side.opposite()).height()
+  :node(left, _, right) = self else return 0
+  if side is :left { left.height() - right.height() } else { right.height() - left.height() }
 }
 
 // Whether the root's two sides differ in height by more than one.
