@@ -525,3 +525,56 @@ test "homework's help fits, and neither it nor the screen offers p" {
   expect help.contains("Esc closes this.") and not help.contains("progress")
   expect player.press("p") == help
 }
+
+fn list_of(values: [Int]) -> Text { values.map(value => "{value}").join(" ") }
+
+// The depths and values of a balanced tree of this height with the fewest nodes, from `low` up.
+fn sparsest(height: Int, low: Int, depth: Int = 0) -> List<(Int, Int)> {
+  if height <= 0 { return [] }
+  left = sparsest(height - 1, low, depth + 1)
+  root = low + left.size
+  left + [(depth, root)] + sparsest(height - 2, root + 1, depth + 1)
+}
+
+test "the repairs of the tallest tree that a list can make are listed whole" {
+  set_time_limit(120s)
+
+  // Level by level, no insertion needs a rotation. The deletion then needs five repairs.
+  values = sparsest(12, 624).sorted().map(((_, value)) => value)
+  var player = Player.with_homework("{list_of(values[200..])} d999", from: list_of(values[..200]))
+  for _ in values[200..] { player.screen.desk.run(:next) }
+  expected = repair_of(player.attempt().position.tree)
+  expect expected.rotations.size == 5 and player.press("s").contains(whole_list)
+  expect unwrapped(player.press("t")).contains("Its rotations: {expected.rotations.join(", ")}.")
+}
+
+test "the longest ending shows whole" {
+  var player = Player.with_homework("{"1 d1 ".repeat(99)} 400 500", from: "200 100 300")
+  for _ in 1..200 { player.screen.desk.run(:next) }
+  screen = player.press("{"ru".repeat(50)}l")
+  expect screen.contains("Step 200 of 200") and screen.contains(different_tree)
+  expect screen.contains("You took 51 rotations, and the textbook takes 1. All steps done.")
+  expect screen.contains(
+    "This isn't the textbook's tree for the whole list. First difference: step 200."
+  )
+}
+
+test "after any keys in homework, the cursor is in view and the tree is drawn as it stands" (
+  choices: List<u8>,
+  columns: u8,
+  rows: u8,
+) {
+  set_time_limit(120s)
+  size = (20 + Int(columns) % 70, 8 + Int(rows) % 20)
+  var player = Player.with_homework("5 d5 100 999 500 7 60 d500 61 d999 d100", size: size)
+  keys = ["↑", "↓", "←", "→", "l", "r", "u", "h", "s", "tt", "t↓t", "\r", "s\r", "s\r\r"]
+  for choice in choices.first_items(40) {
+    screen = player.press(keys[choice % keys.size])
+    position = copy player.attempt().position
+    value = position.selected().value()
+    expect screen.contains(if value is some(selected) { "[{selected}]" } else { "is empty" })
+
+    nodes = nodes_of(position, none).map(node => (node.label, node.is_painted_red))
+    expect read_nodes(player.frame()).all(node => nodes.has((node.label, node.is_painted_red)))
+  }
+}

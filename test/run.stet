@@ -1,5 +1,6 @@
 // Plays the built program, PROGRAM, on a terminal of its own. It tangles one of the largest trees,
-// follows the hints out of it, and checks that the result was saved.
+// follows the hints out of it, and checks that the result was saved. Then it works the longest
+// homework, which ends with 400 nodes.
 import exec
 import io
 import net
@@ -68,11 +69,7 @@ fn follow_hints(terminal: net.Conn, edit screen: tui.Pane) {
   }
 }
 
-fn main() {
-  io.make_folders("rotations")
-  io.save("rotations/progress.json", progress)
-
-  program = settings.program("PROGRAM") else panic("PROGRAM isn't set")
+fn start(command: exec.Command) -> exec.Child {
   options = exec.Start {
     input: :terminal,
     output: :terminal,
@@ -82,7 +79,21 @@ fn main() {
     input_permit: exec.any_input(),
   }
 
-  :started(child) = exec.start(program, options) else panic("it didn't start")
+  :started(child) = exec.start(command, options) else panic("it didn't start")
+  child
+}
+
+fn quit(child: exec.Child, terminal: net.Conn) {
+  terminal.add("q".bytes)
+
+  // Read to the end, since it can't end while the terminal's buffer is full.
+  while tasks.limit_waits(10s, () => terminal.next()) is not none {}
+  if not exec.wait_for_end(child) is :exited(0) { panic("it didn't end cleanly") }
+}
+
+fn play_lesson() {
+  program = settings.program("PROGRAM") else panic("PROGRAM isn't set")
+  child = start(program)
   terminal = Exec.stream(child, :input) else panic("it has no terminal")
   var screen = tui.Pane.new(80, 24, 0)
   find_largest(terminal, edit screen)
@@ -94,12 +105,42 @@ fn main() {
   })
 
   follow_hints(terminal, edit screen)
-  terminal.add("q".bytes)
+  quit(child, terminal)
+}
 
-  // Read to the end, since it can't end while the terminal's buffer is full.
-  while tasks.limit_waits(10s, () => terminal.next()) is not none {}
-  if not exec.wait_for_end(child) is :exited(0) { panic("it didn't end cleanly") }
+// The values from `low` up to `high`, in an order that makes a balanced tree with no rotations.
+fn middle_first(low: Int, high: Int) -> Text {
+  if low == high { return "" }
+  middle = (low + high) / 2
+  "{middle} {middle_first(low, middle)}{middle_first(middle + 1, high)}"
+}
 
+fn play_homework() {
+  program = Env.get("PROGRAM") else panic("PROGRAM isn't set")
+  (from, steps) = (middle_first(600, 800), List.filled_by(200, at => "{800 + at}").join(" "))
+  child = start("{program} --from={exec.any_argument(from)} --steps={exec.any_argument(steps)}")
+  terminal = Exec.stream(child, :input) else panic("it has no terminal")
+  var screen = tui.Pane.new(80, 24, 0)
+  _ = wait_until(terminal, edit screen, text => text.contains("Step 1 of 200"))
+  terminal.add("s\r".repeat(199).bytes)
+  _ = wait_until(terminal, edit screen, text => text.contains("Inserted 999."))
+
+  terminal.add("rrrrr".bytes)
+  follow_hints(terminal, edit screen)
+  _ = wait_until(terminal, edit screen, text => text.contains("All steps done."))
+  terminal.add("s".bytes)
+  _ = wait_until(terminal, edit screen, text => text.contains("This is the textbook's tree"))
+  quit(child, terminal)
+}
+
+fn main() {
+  io.make_folders("rotations")
+  io.save("rotations/progress.json", progress)
+
+  play_lesson()
   saved = io.read_text("rotations/progress.json")
   if not saved.contains(`["three_repairs",{"passes":0,"trouble":4}]`) { panic("it saved {saved}") }
+
+  play_homework()
+  if io.read_text("rotations/progress.json") != saved { panic("homework changed the progress") }
 }
