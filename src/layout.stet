@@ -58,7 +58,11 @@ pub fn arrange(position: Position, room: Room) -> List<Spot> {
   selected = position.selected().value()
   focus = copy spots.first_where(spot => spot.value == selected) else panic("the cursor is lost")
 
-  label_width = if spots.all(spot => spot.value < 100) { narrow_label } else { wide_label }
+  label_width = if position.tree.values().all(value => value < 100) {
+    narrow_label
+  } else {
+    wide_label
+  }
 
   // Two nodes on one row always have a third between them in the order, so half a label is enough.
   min_column_step = label_width.ceil_div(2)
@@ -81,7 +85,9 @@ fn add_on_grid(edit spots: List<Spot>, tree: Tree, parent: Int?, depth: Int) {
   claim labels_on(spots) == labels_on(old spots) + labels(tree)
   claim (old spots).is_prefix_of(spots)
   claim every at in (old spots).size..spots.size {
-    spots[at].column == at and depth <= spots[at].row < depth + levels(tree)
+    in_order(tree).has(spots[at].value)
+      and spots[at].column == at
+      and depth <= spots[at].row < depth + levels(tree)
   }
 
   :node(left, value, right) = tree else return

@@ -21,8 +21,8 @@ pub proof fn one_step_down(tree: Tree, route: [Side], side: Side) {
 
 // Every step on the way to a node is on a node too.
 pub proof fn on_the_way(tree: Tree, route: [Side], steps: Int) {
-  require 0 <= steps <= route.size and subtree(tree, route) is not :empty
-  claim subtree(tree, route[..steps]) is not :empty
+  require 0 <= steps <= route.size
+  claim if subtree(tree, route) is not :empty { subtree(tree, route[..steps]) is not :empty }
 
   if steps > 0 { on_the_way(tree.child(route[0]), route[1..], steps - 1) }
 }
