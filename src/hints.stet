@@ -5,7 +5,7 @@
 // half, forever. So a zigzag that's half done is finished first.
 part proofs/hints
 
-import ./tree { Move, Side, Tree, is_avl, levels, rotation, through }
+import ./tree { Move, Side, Tree, is_avl, levels, rotation, through, tilt }
 
 // The shape at the red node that a hint works on.
 pub type Reason =
@@ -38,6 +38,10 @@ pub fn hint_for(tree: Tree) -> Hint? {
   // Its rotation can be made, and brings the end closer.
   claim if result is some(hint) {
     rotation(tree, hint.move.route, hint.move.direction) is some(after) and is_closer(after, tree)
+  }
+
+  claim if result is some(hint) {
+    rotation(tree, hint.move.route, hint.move.direction) == after_hint(tree)
   }
 
   :node(left, _, right) = tree else return none

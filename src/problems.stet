@@ -1,8 +1,47 @@
 // One change to a balanced tree, and the textbook's repair of it.
-import ./hints { Hint, followed, textbook_repair }
-import ./tree { Tree, in_order, is_avl, is_search_tree }
+part proofs/problems
+
+import ./hints { Hint, after_hint, followed, is_halfway, lowered, textbook_repair }
+import ./tree { Tree, deletion, in_order, insertion, is_avl, is_search_tree, levels, tilt }
 
 pub type Change = insert(Int) | delete(Int)
+
+pub spec fn changed_by(change: Change, tree: Tree) -> Tree {
+  match change {
+    :insert(value) => insertion(tree, value)
+    :delete(value) => deletion(tree, value)
+  }
+}
+
+// The textbook's rule: from the bottom up, repair each node that's red when its turn comes.
+pub spec fn rebalanced(tree: Tree) -> Tree {
+  claim if is_avl(tree) { result == tree }
+
+  :node(left, value, right) = tree else return :empty
+  repaired_at_root(:node(rebalanced(left), value, rebalanced(right)))
+}
+
+// Two rotations for a zigzag, and otherwise one.
+spec fn repaired_at_root(tree: Tree) -> Tree {
+  :node(left, z, right) = tree else return :empty
+  if tilt(tree) > 1 and left is :node(a, x, inner) {
+    if tilt(left) < 0 and inner is :node(b, y, c) {
+      return :node(:node(a, x, b), y, :node(c, z, right))
+    }
+
+    return :node(a, x, :node(inner, z, right))
+  }
+
+  if tilt(tree) < -1 and right is :node(inner, x, d) {
+    if tilt(right) > 0 and inner is :node(b, y, c) {
+      return :node(:node(left, z, b), y, :node(c, x, d))
+    }
+
+    return :node(:node(left, z, inner), x, d)
+  }
+
+  tree
+}
 
 pub type Problem {
   // The balanced tree that the change was made to.
@@ -15,6 +54,7 @@ pub type Problem {
   pub readonly answer: Tree,
 }
   claim is_search_tree(@before) and is_avl(@before) and is_search_tree(@changed)
+  claim @changed == changed_by(@change, @before) and @answer == rebalanced(@changed)
   claim followed(@changed, @repair) == @answer
   claim is_avl(@answer) and in_order(@answer) == in_order(@changed)
   // The change adds or removes its own value, and no other.
@@ -37,9 +77,12 @@ pub fn Problem.new(take before: Tree, change: Change) -> Problem {
 
   repair = textbook_repair(changed)
   var answer = changed
+  proof fresh_change(before, change)
   for done, hint in repair {
     invariant followed(changed, repair[..done]) == answer and in_order(answer) == in_order(changed)
+    invariant follows_change(answer) and goal(answer) == rebalanced(changed)
 
+    proof hint_after_change(answer)
     answer = answer.rotated(hint.move.route, hint.move.direction)
       else panic("a hint can always be followed")
   }

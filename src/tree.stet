@@ -37,6 +37,12 @@ pub spec fn levels(tree: Tree) -> Int {
   1 + max(levels(left), levels(right))
 }
 
+// Positive if the left side is taller.
+pub spec fn tilt(tree: Tree) -> Int {
+  :node(left, _, right) = tree else return 0
+  levels(left) - levels(right)
+}
+
 // No node has two sides that differ in height by more than one.
 pub spec fn is_avl(tree: Tree) -> Bool {
   :node(left, _, right) = tree else return true
@@ -65,6 +71,21 @@ pub spec fn rotation(tree: Tree, route: [Side], direction: Side) -> Tree? {
     (:right, :node(a, lifted, b), c) => :node(a, lifted, :node(b, value, c))
     else => none
   }
+}
+
+pub spec fn insertion(tree: Tree, new: Int) -> Tree {
+  :node(left, value, right) = tree else return :node(:empty, new, :empty)
+  if new < value { return :node(insertion(left, new), value, right) }
+  if new > value { :node(left, value, insertion(right, new)) } else { tree }
+}
+
+pub spec fn deletion(tree: Tree, target: Int) -> Tree {
+  :node(left, value, right) = tree else return :empty
+  if target < value { return :node(deletion(left, target), value, right) }
+  if target > value { return :node(left, value, deletion(right, target)) }
+  if left is :empty { return right }
+  successor = in_order(right).first() else return left
+  :node(left, successor, deletion(right, successor))
 }
 
 pub fn Tree.value(self) -> Int? {
@@ -172,6 +193,7 @@ pub fn Tree.moves(self) -> List<Move> {
 
 // Adds a leaf, without rebalancing. A value that's already there changes nothing.
 pub fn Tree.inserted(take self, new: Int) -> Tree {
+  claim result == insertion(old self, new)
   claim if is_search_tree(old self) { is_search_tree(result) }
   claim every value: Int {
     in_order(result).has(value) == (in_order(old self).has(value) or value == new)
@@ -185,6 +207,7 @@ pub fn Tree.inserted(take self, new: Int) -> Tree {
 
 // Removes a value, without rebalancing. A node with two children is replaced by its successor.
 pub fn Tree.deleted(self, target: Int) -> Tree {
+  claim result == deletion(self, target)
   claim if is_search_tree(self) { is_search_tree(result) }
   claim if is_search_tree(self) {
     every value: Int {

@@ -12,12 +12,6 @@ spec fn total_height(tree: Tree) -> Int {
   levels(tree) + total_height(left) + total_height(right)
 }
 
-// Positive if the left side is taller.
-spec fn tilt(tree: Tree) -> Int {
-  :node(left, _, right) = tree else return 0
-  levels(left) - levels(right)
-}
-
 spec fn total_excess(tree: Tree) -> Int {
   claim result >= 0
 
@@ -61,4 +55,30 @@ spec fn is_closer(after: Tree, before: Tree) -> Bool {
     some(:zigzag) => keeps_heights and next_reason(after) is some(:straight | :half_turned)
     else => levels(after) <= levels(before) and total_height(after) < total_height(before)
   }
+}
+
+pub spec fn is_halfway(tree: Tree) -> Bool {
+  :node(left, _, right) = tree else return false
+  (tilt(tree) >= 2 and tilt(left) == 2 and left is :node(outer, _, _) and tilt(outer) == 0)
+    or (tilt(tree) <= -2 and tilt(right) == -2 and right is :node(_, _, far) and tilt(far) == 0)
+}
+
+// Rotates the root toward its shorter side.
+pub spec fn lowered(tree: Tree) -> Tree {
+  match tree {
+    :node(:node(a, x, b), y, c) if tilt(tree) > 0 => :node(a, x, :node(b, y, c))
+    :node(a, x, :node(b, y, c)) if tilt(tree) < 0 => :node(:node(a, x, b), y, c)
+    else => tree
+  }
+}
+
+// Where the next hint leads.
+pub spec fn after_hint(tree: Tree) -> Tree {
+  :node(left, value, right) = tree else return :empty
+  if is_halfway(tree) { return lowered(tree) }
+  if not is_avl(left) { return :node(after_hint(left), value, right) }
+  if not is_avl(right) { return :node(left, value, after_hint(right)) }
+  if tilt(tree) > 0 and tilt(left) < 0 { return :node(lowered(left), value, right) }
+  if tilt(tree) < 0 and tilt(right) > 0 { return :node(left, value, lowered(right)) }
+  lowered(tree)
 }
