@@ -1,6 +1,6 @@
 // A student's work on one problem: walking, rotating, undoing and asking for hints.
 import ./hints { Hint, followed, hint_for }
-import ./problems { Problem }
+import ./problems { Problem, rebalanced }
 import ./tree {
   Side, Tree, in_order, is_avl, is_search_tree, levels, lifts_a_child, on_the_way, one_step_down,
   rotation, subtree,
@@ -47,6 +47,8 @@ pub type Attempt {
   claim is_search_tree(@position.tree)
   // The cursor is on a node, and so is every cursor that an undo could bring back.
   claim is_on_a_node(@position) and every earlier in @history { is_on_a_node(earlier.value) }
+  // If the change turned nothing red, nothing can be rotated.
+  claim if is_avl(@problem.changed) { @position.tree == @problem.changed and @history.is_empty() }
   // Nothing takes back a hint or a rotation, so a fumble can't be hidden.
   claim every method {
     @problem == old @problem
@@ -118,7 +120,7 @@ pub fn Attempt.is_solved(self) -> Bool {
 
 pub fn Attempt.has_textbook_tree(self) -> Bool {
   // The counts of rotations don't come into it.
-  claim result == (followed(@problem.changed, @problem.repair) == @position.tree)
+  claim result == (@position.tree == rebalanced(@problem.changed))
 
   @position.tree == @problem.answer
 }

@@ -4,7 +4,7 @@ import ./attempt { Attempt, Position, Refusal }
 import ./desk { Work }
 import ./hints { Hint }
 import ./homework { Ending }
-import ./problems { Problem }
+import ./problems { Problem, rebalanced }
 import ./syllabus { Case, Lesson }
 import ./tree { Move, Side, Tree }
 
@@ -116,6 +116,9 @@ pub fn explain(hint: Hint, tree: Tree) -> Text {
 }
 
 pub fn compare_trees(attempt: Attempt) -> Text {
+  claim (result == "Same tree as the textbook's.")
+    == (attempt.position.tree == rebalanced(attempt.problem.changed))
+
   if attempt.has_textbook_tree() {
     "Same tree as the textbook's."
   } else {

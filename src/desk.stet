@@ -53,6 +53,11 @@ pub fn Desk.run(edit self, command: Command) {
   claim @textbook?.position.tree == (old @textbook)?.position.tree
   claim if old @textbook is not none { identical(@work, old @work) }
 
+  // Otherwise a lesson gets every command, once, and homework never turns into a lesson.
+  claim App.run.calls.size == if old @textbook is none and old @work is :lessons(_) { 1 } else { 0 }
+  claim before App.run(_, given) { given == command }
+  claim (@work is :homework(_)) == (old @work is :homework(_))
+
   if @ignores(command) { return }
   @refusal = none
   @carry_out(command) catch refusal { @refusal = refusal }

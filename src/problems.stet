@@ -55,7 +55,7 @@ pub type Problem {
 }
   claim is_search_tree(@before) and is_avl(@before) and is_search_tree(@changed)
   claim @changed == changed_by(@change, @before) and @answer == rebalanced(@changed)
-  claim followed(@changed, @repair) == @answer
+  claim followed(@changed, @repair) == @answer and @repair.is_empty() == is_avl(@changed)
   claim is_avl(@answer) and in_order(@answer) == in_order(@changed)
   // The change adds or removes its own value, and no other.
   claim every value: Int {
