@@ -21,7 +21,7 @@
 - A fumbled case comes around more often than if it had been solved cleanly. Its chance on the progress page can still fall if the repair opens a lesson, since the new cases then share the draw.
 - A new exercise or step shows the balanced tree for a second before the change. A key ends that pause, and acts on the changed tree.
 - After a rotation the cursor keeps its place, so it's on the node that was lifted. Undo puts it back where the rotation was made.
-- A balanced tree can't be rotated further. The student may undo and try another way, but only the first result counts.
+- A balanced tree can't be rotated further. The student may undo and try another way, but in a lesson only the first result counts.
 - Quitting partway through an exercise counts as nothing, even after a hint or extra rotations, and the next session starts with a new one.
 - Hints work from the bottom up, as the textbook does, and aren't always the shortest way out of a tangle.
 - Deleting a node with two children moves its successor up.
@@ -41,4 +41,6 @@
 - `--from` is checked before `--steps`, and a list's length before its items. `--seed` and `--progress` are ignored beside `--steps`, but still have to be well formed.
 - A step's count of rotations includes those that were undone, as in a lesson. `s` sets it to the textbook's count, and leaves the cursor where the last rotation was made.
 - The tree that counts for a step is the one that the student goes on from. Until the tree is balanced Enter is refused, even if it was balanced before an undo.
+- A step that needs no rotation isn't a repair, so it isn't compared with the textbook's, though `t` still works.
+- The line of keys offers `h` while a node is red, and `t` in its place once none is.
 - What a repair's messages say shows whole in 80 by 24.
