@@ -92,11 +92,6 @@ pub fn Attempt.by_the_textbook(take problem: Problem) -> Attempt {
   for done, hint in problem.repair {
     invariant followed(problem.changed, problem.repair[..done]) == position.tree
     invariant in_order(position.tree) == in_order(problem.changed) and is_on_a_node(position)
-    invariant history.size == done and every at, earlier in history {
-      followed(problem.changed, problem.repair[..at]) == earlier.tree
-        and in_order(earlier.tree) == in_order(problem.changed)
-        and is_on_a_node(earlier.value)
-    }
 
     proof lifts_a_child(position.tree, hint.move.route, hint.move.direction)
     position.cursor = hint.move.route

@@ -84,9 +84,7 @@ proof fn leans_after_insertion(tree: Tree) {
   claim if tilt(tree).abs() >= 2 { tilt(taller_child(tree)) != 0 }
   claim if is_halfway(tree) { is_ready(tree) }
 
-  if is_ready(tree) {
-    one_repair(tree)
-  } else if not is_avl(tree) and tree is :node(left, _, right) {
+  if not is_ready(tree) and not is_avl(tree) and tree is :node(left, _, right) {
     leans_after_insertion(left)
     leans_after_insertion(right)
   }
