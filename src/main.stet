@@ -125,6 +125,8 @@ fn run(options: Options) -> ui.Ending {
 }
 
 fn main() -> u8 {
+  claim never uses files except [run]
+
   options = cli.read<Options>("rotations") catch e { return cli.report(e) }
   ending = run(options) catch e {
     return match e {
