@@ -1,7 +1,7 @@
 # Notes
 
 ## Open questions about the spec
-- **Which step is named, if my tree leaves the textbook's, rejoins it and leaves it again?** Here it's the first of all, as the ticket's words have it, though only the later one explains the tree at the end.
+- **What should `h` say where rotating the lopsided node would go around in a circle?** If that node's taller child leans the other way by two or more, the rotation leaves the child lopsided in its place, and the next hint would undo it, forever: `4(1(-,2(-,3)),-)` and `1(-,4(2(-,3),-))` lead to each other. Rule 4 outranks the ticket, so just such a node is passed over. The hint goes to the nearest of the other lopsided nodes, or works from the bottom up if there's none.
 
 ## Rules that must always hold
 1. My rotations and undos never lose a value or change the sorted order.
@@ -15,6 +15,9 @@
 9. I'm told that my tree is the textbook's exactly when it is, for one step and for the whole list.
 10. After each step, my tree holds exactly the values that my list leaves, in order.
 11. Working my own steps, or looking at the textbook's tree, never changes my saved progress.
+12. If no node is lopsided, with sides that differ in height by three or more, my hint works from the bottom up, as the textbook does.
+13. The same tree always gets the same rotation as its hint, however I reached it.
+14. The hints for lopsided nodes play no part in the textbook's tree, its rotations or their count.
 
 ## Other rules that a student would notice
 - A fumble is asking for a hint, skipping, or making more rotations than the textbook does, counting those that were undone. A long way round still counts toward the next lesson. Neither a different tree from the textbook's nor a look at it is a fumble.
@@ -23,7 +26,7 @@
 - After a rotation the cursor keeps its place, so it's on the node that was lifted. Undo puts it back where the rotation was made.
 - A balanced tree can't be rotated further. The student may undo and try another way, but in a lesson only the first result counts.
 - Quitting partway through an exercise counts as nothing, even after a hint or extra rotations, and the next session starts with a new one.
-- Hints work from the bottom up, as the textbook does, and aren't always the shortest way out of a tangle.
+- A hint rotates the lopsided node that's nearest the root toward its shorter side, and of several that are equally near, the one with the smallest value. The open question has the one exception. Hints aren't always the shortest way out of a tangle.
 - Deleting a node with two children moves its successor up.
 - An exercise for which the textbook takes several rotations can never be solved in one.
 - A mastered case has a weight of 1, one that's being learned 6, and a fumbled one 9 to 18. A fumble takes two clean solves to work off, and no run of fumbles takes more than four.
@@ -41,6 +44,7 @@
 - `--from` is checked before `--steps`, and a list's length before its items. `--seed` and `--progress` are ignored beside `--steps`, but still have to be well formed.
 - A step's count of rotations includes those that were undone, as in a lesson. `s` sets it to the textbook's count, and leaves the cursor where the last rotation was made.
 - The tree that counts for a step is the one that the student goes on from. Until the tree is balanced Enter is refused, even if it was balanced before an undo.
+- If the student's tree leaves the textbook's, rejoins it and leaves it again, the end names the first step of all that differed.
 - A step that needs no rotation isn't a repair, so it isn't compared with the textbook's, though `t` still works.
 - The line of keys offers `h` while a node is red, and `t` in its place once none is.
 - What a repair's messages say shows whole in 80 by 24.
