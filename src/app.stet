@@ -5,7 +5,7 @@ import random { Rng }
 import uuid { Uuid }
 import ./attempt { Attempt, Outcome, Refusal, only_walked }
 import ./exercises { Exercise }
-import ./hints { followed, hint_for, textbook_repair }
+import ./hints { Guide, followed, hint_for }
 import ./progress { Finished, Progress, are_numbered_in_order, is_recorded, keeps_passes }
 import ./syllabus { Case, Lesson }
 import ./tree { Move, Side, is_avl, lifts_a_child, on_the_way, rotation, subtree }

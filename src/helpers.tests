@@ -2,7 +2,7 @@
 import extra/tui { Frame }
 import ./app { App }
 import ./attempt { Position }
-import ./hints { hint_for }
+import ./hints { textbook_hint }
 import ./progress { Progress, Standing }
 import ./syllabus { Case }
 import ./tree { Tree }
@@ -48,7 +48,7 @@ pub fn every_tree(low: Int, high: Int) -> List<Tree> {
 
 // Makes the textbook's repair, without asking for a hint.
 pub fn solve(edit app: App) {
-  while hint_for(app.attempt.position.tree) is some(hint) {
+  while textbook_hint(app.attempt.position.tree) is some(hint) {
     while not app.attempt.position.cursor.is_empty() { app.run(:walk_up) }
     for side in hint.move.route { app.run(:walk_down(side)) }
     app.run(:rotate(hint.move.direction))

@@ -30,7 +30,10 @@ pub fn Hint.heavy_side(self) -> Side {
   if @reason is :zigzag { @move.direction } else { @move.direction.opposite() }
 }
 
-pub fn hint_for(tree: Tree) -> Hint? {
+// The rotation that a student is shown.
+pub fn hint_for(tree: Tree) -> Hint? { textbook_hint(tree) }
+
+pub fn textbook_hint(tree: Tree) -> Hint? {
   // There's a hint for as long as any node is red.
   claim (result is none) == is_avl(tree)
   claim result?.reason == next_reason(tree)
@@ -45,11 +48,11 @@ pub fn hint_for(tree: Tree) -> Hint? {
   }
 
   :node(left, _, right) = tree else return none
-  heavy: Side = if left.height() > right.height() { :left } else { :right }
+  heavy = taller_side(tree)
   lower_root = Move { route: [], direction: heavy.opposite() }
   if is_half_turned(tree, heavy) { return Hint { move: lower_root, reason: :half_turned } }
-  if hint_for(left) is some(hint) { return hint.below(:left) }
-  if hint_for(right) is some(hint) { return hint.below(:right) }
+  if textbook_hint(left) is some(hint) { return hint.below(:left) }
+  if textbook_hint(right) is some(hint) { return hint.below(:right) }
   if not tree.is_red() { return none }
 
   lean = tree.child(heavy).lean(heavy)
@@ -58,6 +61,10 @@ pub fn hint_for(tree: Tree) -> Hint? {
   }
 
   Hint { move: lower_root, reason: if lean == 0 { :level } else { :straight } }
+}
+
+fn taller_side(tree: Tree) -> Side {
+  if tree.lean(:left) > 0 { :left } else { :right }
 }
 
 // A fresh insertion can also leave two reds in a line, but never above a level grandchild.
@@ -76,17 +83,26 @@ pub spec fn followed(tree: Tree, hints: [Hint]) -> Tree? {
   rotation(try followed(tree, hints[..hints.size - 1]), last.move.route, last.move.direction)
 }
 
+// A student's hints can change without changing the textbook's answers.
+pub type Guide = textbook | hints
+
+pub fn Guide.next(self, tree: Tree) -> Hint? {
+  if self is :textbook { textbook_hint(tree) } else { hint_for(tree) }
+}
+
+pub fn textbook_repair(tree: Tree) -> List<Hint> { Guide.textbook.repair(tree) }
+
 // Asks for a hint and follows it, until there are no more.
-pub fn textbook_repair(tree: Tree) -> List<Hint> {
+pub fn Guide.repair(self, tree: Tree) -> List<Hint> {
   // Following the hints always finishes the repair, from any tree at all.
   claim terminates
   claim followed(tree, result) is some(end) and is_avl(end)
   claim every at, hint in result {
-    followed(tree, result[..at]) is some(reached) and hint_for(reached) == hint
+    followed(tree, result[..at]) is some(reached) and @next(reached) == hint
   }
 
   var current = tree, hints = List<Hint>()
-  while hint_for(current) is some(hint) {
+  while @next(current) is some(hint) {
     invariant followed(tree, hints) == current
     decreases (total_height(current), wait(current))
 

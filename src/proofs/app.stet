@@ -10,7 +10,7 @@ pub fn follow_hints(edit app: App) {
 
   // The list only says how many hints to ask for, since each is read from the app.
   spec start = app.attempt.position.tree
-  repair = textbook_repair(app.attempt.position.tree)
+  repair = Guide.hints.repair(app.attempt.position.tree)
   for done in 0..repair.size {
     invariant followed(start, repair[..done]) == app.attempt.position.tree
 
