@@ -105,14 +105,16 @@ pub fn explain(hint: Hint, tree: Tree) -> Text {
   (red, side) = (tree.at(hint.red_route()), hint.heavy_side())
   (parent, child) = (value_of(red), value_of(red.child(side)))
   reason = match hint.reason {
-    :straight => "leans {side.name} too, so lift {child} above {parent}."
-    :level => "is level, so lift {child} above {parent}."
-    :zigzag => "leans {side.opposite().name}, which makes a zigzag. Straighten that first."
-    :half_turned =>
-      "is red too, as it can be halfway through a zigzag. Lift {child} above {parent}."
+    :straight => "Its child {child} leans {side.name} too, so lift {child} above {parent}."
+    :level => "Its child {child} is level, so lift {child} above {parent}."
+    :zigzag =>
+      "Its child {child} leans {side.opposite().name}, which makes a zigzag. Straighten that first."
+    :half_turned => "Its child {child} is red too, as it can be halfway through a zigzag. "
+      + "Lift {child} above {parent}."
+    :lopsided => "That's lopsided, so lift {child} above {parent} first."
   }
 
-  "{parent} is {red.lean(side)} taller on the {side.name}. Its child {child} {reason}"
+  "{parent} is {red.lean(side)} taller on the {side.name}. {reason}"
 }
 
 pub fn compare_trees(attempt: Attempt) -> Text {

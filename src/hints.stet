@@ -1,11 +1,12 @@
 // Finds the next rotation from the tree alone, with no memory of how it got that way.
 //
-// The rule is the textbook's: repair a red node that has no red below it. It needs one exception.
-// The first half of a zigzag can turn the child red, and repairing that child would undo the first
-// half, forever. So a zigzag that's half done is finished first.
+// Hints start with the lopsided nodes, from the top. Then they follow the textbook.
 part proofs/hints
 
 import ./tree { Move, Side, Tree, is_avl, levels, rotation, through, tilt }
+
+// A node is lopsided if one side is at least this much taller.
+const lopsided_lean = 3
 
 // The shape at the red node that a hint works on.
 pub type Reason =
@@ -17,6 +18,8 @@ pub type Reason =
   | zigzag
   // Its taller child is red too, as the first half of a zigzag can leave it.
   | half_turned
+  // It's lopsided, so it comes before any red node below it.
+  | lopsided
 
 pub data Hint { move: Move, reason: Reason }
 
@@ -31,8 +34,29 @@ pub fn Hint.heavy_side(self) -> Side {
 }
 
 // The rotation that a student is shown.
-pub fn hint_for(tree: Tree) -> Hint? { textbook_hint(tree) }
+pub fn hint_for(tree: Tree) -> Hint? { lopsided_hint(tree) else textbook_hint(tree) }
 
+// Lowers the lopsided node that's nearest the root, or the leftmost of several.
+//
+// It passes over one whose taller child leans the other way by two or more. Lifting that child
+// would leave it lopsided in the same place, and the next hint would undo this one, forever.
+fn lopsided_hint(tree: Tree) -> Hint? {
+  :node(left, _, right) = tree else return none
+  heavy = taller_side(tree)
+  if tree.lean(heavy) >= lopsided_lean and tree.child(heavy).lean(heavy) >= -1 {
+    return Hint { move: Move { route: [], direction: heavy.opposite() }, reason: :lopsided }
+  }
+
+  match (lopsided_hint(left), lopsided_hint(right)) {
+    (some(far), some(near)) if near.move.route.size < far.move.route.size => near.below(:right)
+    (some(hint), _) => hint.below(:left)
+    (none, hint) => hint?.below(:right)
+  }
+}
+
+// The textbook's rule is to repair a red node that has no red below it. It needs one exception. The
+// first half of a zigzag can turn the child red, and repairing that child would undo the first
+// half, forever. So a zigzag that's half done is finished first.
 pub fn textbook_hint(tree: Tree) -> Hint? {
   // There's a hint for as long as any node is red.
   claim (result is none) == is_avl(tree)

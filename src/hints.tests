@@ -1,9 +1,9 @@
 import ./helpers { every_tree, tree_of }
 
 // Lists each hint as its reason, its direction and the value that it rotates.
-fn advice(values: [Int]) -> Text {
+fn advice(values: [Int], guide: Guide = :hints) -> Text {
   var tree = tree_of(values), steps = List<Text>()
-  for hint in textbook_repair(tree) {
+  for hint in guide.repair(tree) {
     value = tree.at(hint.move.route).value() else panic("no node")
     steps.push("{hint.reason.name} {hint.move.direction.name} {value}")
     tree = tree.rotated(hint.move.route, hint.move.direction) else panic("no rotation")
@@ -28,6 +28,20 @@ test "of two reds after an insertion, the lower one is repaired" {
 test "a zigzag is finished even if its first half turns the child red" {
   expect advice([5, 2, 6, 1, 4, 3]) == "zigzag left 2, half_turned right 5"
   expect advice([2, 5, 1, 6, 3, 4]) == "zigzag right 5, half_turned left 2"
+}
+
+test "hints start at the top of a chain, and the textbook still starts at the bottom" {
+  expect advice([1, 2, 3, 4]) == "lopsided left 1"
+  expect advice([1, 2, 3, 4], :textbook) == "straight left 2, level left 1"
+
+  chain = tree_of([1, 2, 3, 4, 5, 6, 7, 8, 9])
+  expect (Guide.hints.repair(chain).size, textbook_repair(chain).size) == (6, 10)
+}
+
+test "a lopsided node is passed over if the next hint would undo its rotation" {
+  expect advice([4, 1, 2, 3]) == "straight left 1, level right 4"
+  expect advice([1, 4, 2, 3]) == "zigzag left 2, straight right 4, level left 1"
+  expect advice([5, 1, 2, 3, 4]).starts_with("lopsided left 1, lopsided right 5,")
 }
 
 test "every hint names a red node and its taller side" {

@@ -75,6 +75,17 @@ fn Player.follow_hint(edit self) -> Text {
   @press(keys)
 }
 
+// Follows the hints to the end, and lists them as in "left at 10, right at 30".
+fn Player.follow_hints(edit self) -> Text {
+  var rotations = List<Text>()
+  while @press("h").cut_text("Hint: rotate ").1 is some(instruction) {
+    rotations.push(instruction.cut('.').0)
+    _ = @follow_hint()
+  }
+
+  rotations.join(", ")
+}
+
 // A student who has just been given one of the largest trees, which has 32 nodes.
 fn Player.with_largest(size: (Int, Int)) -> Player {
   var seed: u64 = 0
@@ -577,4 +588,69 @@ test "after any keys in homework, the cursor is in view and the tree is drawn as
     nodes = nodes_of(position, none).map(node => (node.label, node.is_painted_red))
     expect read_nodes(player.frame()).all(node => nodes.has((node.label, node.is_painted_red)))
   }
+}
+
+test "a lesson's hint starts at a lopsided root, and is a fumble like any other" {
+  var player = Player.new(Progress {}, 1)
+  first = player.press("rh")
+  expect player.tree() == "64(-,67(-,83(-,85(-,86))))"
+  expect first.contains("Hint: rotate left at 64. Press l")
+  expect first.contains("64 is 4 taller on the right. That's lopsided, so lift 67 above 64 first.")
+  expect read_nodes(player.frame()) == nodes_of(player.attempt().position, 64)
+
+  second = player.press("lh")
+  expect second.contains("Hint: rotate left at 83. Press → l")
+  expect second.contains(
+    "83 is 2 taller on the right. Its child 85 leans right too, so lift 85 above 83."
+  )
+
+  end = player.press("→l")
+  expect player.tree() == "67(64,85(83,86))"
+  expect end.contains("You took 3 rotations, and the textbook takes 1.")
+  expect player.app().unsaved.map(finished => (finished.case, finished.outcome))
+    == [(:right_right, :hinted)]
+}
+
+test "the higher of two lopsided nodes gets the hint, but s and t keep to the textbook" {
+  var player = Player.with_homework("10", from: "40 30 50 20")
+  screen = player.press("lh")
+  expect player.tree() == "50(40(30(20(10,-),-),-),-)"
+  expect screen.contains("Hint: rotate right at 50. Press r")
+  expect screen.contains("50 is 4 taller on the left. That's lopsided, so lift 40 above 50 first.")
+  expect player.press("←←").contains("Hint: rotate right at 50. Press ↑ ↑ r")
+
+  _ = player.press("s")
+  expect player.tree() == "40(20(10,30),50)"
+  expect player.press("t").contains("Its rotations: right at 30.")
+}
+
+test "six hints lead out of a chain of nine" {
+  var player = Player.with_homework("90", from: "40 20 60 10 30 50 70 80")
+  _ = player.press("rr→→r→→r")
+  expect player.tree() == "10(-,20(-,30(-,40(-,50(-,60(-,70(-,80(-,90))))))))"
+  expect player.follow_hints()
+    == "left at 10, left at 20, left at 30, left at 50, right at 30, left at 70"
+  expect player.tree() == "40(20(10,30),60(50,80(70,90)))"
+}
+
+test "of two lopsided nodes that are equally near the root, the smaller gets the hint" {
+  var player = Player.with_homework("90", from: "40 20 60 10 30 50 70 5 80")
+  screen = player.press("←l↑→rh")
+  expect player.tree() == "40(30(20(10(5,-),-),-),50(-,60(-,70(-,80(-,90)))))"
+  expect screen.contains("Hint: rotate right at 30. Press ↑ ← r")
+  expect player.follow_hints() == "right at 30, left at 50, left at 70"
+  expect player.tree() == "40(20(10(5,-),30),60(50,80(70,90)))"
+}
+
+test "with no lopsided node, the hints and their reasons are the textbook's" {
+  var player = Player.with_homework("25", from: "50 20 60 10 30")
+  expect unwrapped(player.press("h")).contains(
+    "Hint: rotate left at 20. Press ← l 50 is 2 taller on the left. "
+      + "Its child 20 leans right, which makes a zigzag. Straighten that first."
+  )
+  expect unwrapped(player.press("←lh")).contains(
+    "Hint: rotate right at 50. Press ↑ r 50 is 2 taller on the left. "
+      + "Its child 30 is red too, as it can be halfway through a zigzag. Lift 30 above 50."
+  )
+  expect player.press("↑r").contains(same_tree) and player.tree() == "30(20(10,25),50(-,60))"
 }
