@@ -1,4 +1,5 @@
 import ./helpers { every_tree, tree_of }
+import ./model { lopsided_values, lowered_at, swings_back }
 
 // Lists each hint as its reason, its direction and the value that it rotates.
 fn advice(values: [Int], guide: Guide = :hints) -> Text {
@@ -44,6 +45,29 @@ test "a lopsided node is passed over if the next hint would undo its rotation" {
   expect advice([5, 1, 2, 3, 4]).starts_with("lopsided left 1, lopsided right 5,")
 }
 
+test "every small tree gets the model's lopsided hint, or else the textbook's" {
+  for tree in every_tree(0, each(0..=9)) {
+    hint = hint_for(tree)
+    if lopsided_values(tree).first_where(value => not swings_back(tree, value)) is some(value) {
+      move = hint?.move else panic("there's no hint")
+      expect hint?.reason == :lopsided
+      expect (copy tree).rotated(move.route, move.direction) == lowered_at(tree, value)
+    } else {
+      expect hint == textbook_hint(tree)
+    }
+  }
+}
+
+test "the nearest lopsided node is passed over only where taking it would go in a circle" {
+  for tree in every_tree(0, each(0..=9)) {
+    nearest = lopsided_values(tree).first() else continue
+    after = lowered_at(tree, nearest)
+    is_circle = lopsided_values(after).first() is some(next) and lowered_at(after, next) == tree
+    hint = hint_for(tree) else panic("there's no hint")
+    expect (tree.at(hint.move.route).value() != nearest) == is_circle
+  }
+}
+
 test "every hint names a red node and its taller side" {
   for tree in every_tree(0, each(0..=8)) {
     hint = hint_for(tree) else continue
@@ -54,11 +78,12 @@ test "every hint names a red node and its taller side" {
 // The proof says that the hints end, but not how soon. These figures were measured, and are here to
 // show when a change makes the way out longer.
 test "the most hints that a small tree of each size can need" {
+  guide = each(Guide.all)
   most = [3, 4, 5, 6, 7, 8, 9].map(size => {
-    every_tree(0, size).map(tree => textbook_repair(tree).size).max() else 0
+    every_tree(0, size).map(tree => guide.repair(tree).size).max() else 0
   })
 
-  expect most == [2, 3, 4, 6, 8, 11, 14]
+  expect most == if guide is :textbook { [2, 3, 4, 6, 8, 11, 14] } else { [2, 3, 4, 6, 8, 9, 10] }
 }
 
 test "the hints that a chain as long as the largest exercise needs" {
@@ -69,4 +94,5 @@ test "the hints that a chain as long as the largest exercise needs" {
   }
 
   expect (textbook_repair(tree_of(line)).size, textbook_repair(tree_of(zigzag)).size) == (88, 91)
+  expect [line, zigzag].map(values => Guide.hints.repair(tree_of(values)).size) == [62, 62]
 }

@@ -1,5 +1,6 @@
 // A slow, plain textbook, written from the rule and sharing no code with the hints: repair the
-// lowest red node, with two rotations for a zigzag and otherwise one, until none is red.
+// lowest red node, with two rotations for a zigzag and otherwise one, until none is red. The
+// rule for lopsided nodes is at the end.
 import ./tree { Tree }
 
 // Each rotation is written as in "left at 10".
@@ -58,4 +59,32 @@ fn turned_right(tree: Tree, edit rotations: List<Text>) -> Tree {
   :node(:node(a, x, b), y, c) = tree else panic("there's no left child")
   rotations.push("right at {y}")
   :node(a, x, :node(b, y, c))
+}
+
+// The values of the nodes whose sides differ by three or more, by depth and then by value.
+pub fn lopsided_values(tree: Tree) -> List<Int> {
+  tree.routes()
+    .filter(route => tilt(tree.at(route)).abs() >= 3)
+    .map(route => (route.size, tree.at(route).value() else panic("no node")))
+    .sorted()
+    .map(((_, value)) => value)
+}
+
+// Rotates the node that has this value toward its shorter side.
+pub fn lowered_at(tree: Tree, target: Int) -> Tree {
+  :node(left, value, right) = tree else panic("there's no such node")
+  if target < value { return :node(lowered_at(left, target), value, right) }
+  if target > value { return :node(left, value, lowered_at(right, target)) }
+  var rotations = List<Text>()
+  if tilt(tree) > 0 {
+    turned_right(tree, edit rotations)
+  } else {
+    turned_left(tree, edit rotations)
+  }
+}
+
+// Whether lowering this node lifts a lopsided one, whose own rotation would put it back.
+pub fn swings_back(tree: Tree, target: Int) -> Bool {
+  after = lowered_at(tree, target)
+  lopsided_values(after).any(value => lowered_at(after, value) == tree)
 }

@@ -654,3 +654,10 @@ test "with no lopsided node, the hints and their reasons are the textbook's" {
   )
   expect player.press("↑r").contains(same_tree) and player.tree() == "30(20(10,25),50(-,60))"
 }
+
+test "the hints lead out of a tree whose lopsided root would only swing from side to side" {
+  var player = Player.with_homework("d1", from: "2 1 4 3 5")
+  _ = player.press("→l")
+  expect player.tree() == "2(-,5(4(3,-),-))"
+  expect player.follow_hints() == "right at 5, left at 2" and player.tree() == "4(2(-,3),5)"
+}
