@@ -34,13 +34,24 @@ pub fn Hint.heavy_side(self) -> Side {
 }
 
 // The rotation that a student is shown.
-pub fn hint_for(tree: Tree) -> Hint? { lopsided_hint(tree) else textbook_hint(tree) }
+pub fn hint_for(tree: Tree) -> Hint? {
+  claim (result is none) == is_avl(tree)
+  claim if lopsidedness(tree) == 0 { result == textbook_hint(tree) }
+
+  lopsided_hint(tree) else textbook_hint(tree)
+}
 
 // Lowers the lopsided node that's nearest the root, or the leftmost of several.
 //
 // It passes over one whose taller child leans the other way by two or more. Lifting that child
 // would leave it lopsided in the same place, and the next hint would undo this one, forever.
 fn lopsided_hint(tree: Tree) -> Hint? {
+  claim if result is some(hint) {
+    lopsidedness(tree) > 0
+      and rotation(tree, hint.move.route, hint.move.direction) is some(after)
+      and is_lower_or_less_lopsided(after, tree)
+  }
+
   :node(left, _, right) = tree else return none
   heavy = taller_side(tree)
   if tree.lean(heavy) >= lopsided_lean and tree.child(heavy).lean(heavy) >= -1 {
@@ -122,13 +133,13 @@ pub fn Guide.repair(self, tree: Tree) -> List<Hint> {
   claim terminates
   claim followed(tree, result) is some(end) and is_avl(end)
   claim every at, hint in result {
-    followed(tree, result[..at]) is some(reached) and @next(reached) == hint
+    followed(tree, result[..at]) is some(reached) and not is_avl(reached) and @next(reached) == hint
   }
 
   var current = tree, hints = List<Hint>()
   while @next(current) is some(hint) {
     invariant followed(tree, hints) == current
-    decreases (total_height(current), wait(current))
+    decreases (total_height(current), lopsidedness(current), wait(current))
 
     current = current.rotated(hint.move.route, hint.move.direction)
       else panic("a hint can always be followed")

@@ -1,7 +1,7 @@
 // One change to a balanced tree, and the textbook's repair of it.
 part proofs/problems
 
-import ./hints { Hint, after_hint, followed, is_halfway, lowered, textbook_repair }
+import ./hints { Hint, after_hint, followed, is_halfway, lopsidedness, lowered, textbook_repair }
 import ./tree { Tree, deletion, in_order, insertion, is_avl, is_search_tree, levels, tilt }
 
 pub type Change = insert(Int) | delete(Int)
@@ -70,6 +70,12 @@ pub fn Problem.new(take before: Tree, change: Change) -> Problem {
   claim result.before == before and result.change == change
   claim result.repair == textbook_repair(result.changed)
 
+  // No node is lopsided on the textbook's way, so a student who only follows hints goes that way
+  // too.
+  claim every done in 0..result.repair.size {
+    followed(result.changed, result.repair[..done]) is some(reached) and lopsidedness(reached) == 0
+  }
+
   changed = match change {
     :insert(value) => before.inserted(value)
     :delete(value) => before.deleted(value)
@@ -81,8 +87,12 @@ pub fn Problem.new(take before: Tree, change: Change) -> Problem {
   for done, hint in repair {
     invariant followed(changed, repair[..done]) == answer and in_order(answer) == in_order(changed)
     invariant follows_change(answer) and goal(answer) == rebalanced(changed)
+    invariant every earlier in 0..done {
+      followed(changed, repair[..earlier]) is some(reached) and lopsidedness(reached) == 0
+    }
 
     proof hint_after_change(answer)
+    proof never_lopsided(answer)
     answer = answer.rotated(hint.move.route, hint.move.direction)
       else panic("a hint can always be followed")
   }

@@ -3,6 +3,9 @@
 // No hint raises the sum of all the nodes' heights, and a `straight` or `half_turned` one lowers
 // it. The others can't put that off forever: a `zigzag` is followed at once by one that lowers it,
 // and a `level` one reduces how far the red nodes are out of balance.
+//
+// A `lopsided` hint either lowers that sum or makes the tree less lopsided, and only a hint that
+// lowers the sum can make it more so.
 part of hints
 
 spec fn total_height(tree: Tree) -> Int {
@@ -17,6 +20,28 @@ spec fn total_excess(tree: Tree) -> Int {
 
   :node(left, _, right) = tree else return 0
   max(tilt(tree).abs() - 1, 0) + total_excess(left) + total_excess(right)
+}
+
+// It's 0 exactly when no node's sides differ in height by three or more.
+pub spec fn lopsidedness(tree: Tree) -> Int {
+  claim result >= 0
+  claim if is_avl(tree) { result == 0 }
+
+  :node(left, _, right) = tree else return 0
+  max(tilt(tree).abs() - 2, 0) + lopsidedness(left) + lopsidedness(right)
+}
+
+spec fn is_lower_or_less_lopsided(after: Tree, before: Tree) -> Bool {
+  is_lower(after, before)
+    or (keeps_heights(after, before) and lopsidedness(after) < lopsidedness(before))
+}
+
+spec fn is_lower(after: Tree, before: Tree) -> Bool {
+  levels(after) <= levels(before) and total_height(after) < total_height(before)
+}
+
+spec fn keeps_heights(after: Tree, before: Tree) -> Bool {
+  levels(after) == levels(before) and total_height(after) == total_height(before)
 }
 
 spec fn next_reason(tree: Tree) -> Reason? {
@@ -49,11 +74,11 @@ spec fn wait(tree: Tree) -> Int {
 }
 
 spec fn is_closer(after: Tree, before: Tree) -> Bool {
-  keeps_heights = levels(after) == levels(before) and total_height(after) == total_height(before)
+  is_no_worse = keeps_heights(after, before) and lopsidedness(after) <= lopsidedness(before)
   match next_reason(before) {
-    some(:level) => keeps_heights and total_excess(after) < total_excess(before)
-    some(:zigzag) => keeps_heights and next_reason(after) is some(:straight | :half_turned)
-    else => levels(after) <= levels(before) and total_height(after) < total_height(before)
+    some(:level) => is_no_worse and total_excess(after) < total_excess(before)
+    some(:zigzag) => is_no_worse and next_reason(after) is some(:straight | :half_turned)
+    else => is_lower(after, before)
   }
 }
 

@@ -161,3 +161,17 @@ proof fn hint_after_change(tree: Tree) {
 
   if follows_insertion(tree) { hint_after_insertion(tree) } else { hint_after_deletion(tree) }
 }
+
+proof fn never_lopsided(tree: Tree) {
+  require follows_change(tree)
+  claim lopsidedness(tree) == 0
+
+  if not is_ready(tree) and not is_avl(tree) and tree is :node(left, _, right) {
+    never_lopsided(left)
+    never_lopsided(right)
+    if follows_insertion(tree) {
+      leans_after_insertion(left)
+      leans_after_insertion(right)
+    }
+  }
+}
