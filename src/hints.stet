@@ -3,7 +3,7 @@
 // Hints start with the lopsided nodes, from the top. Then they follow the textbook.
 part proofs/hints
 
-import ./tree { Move, Side, Tree, is_avl, levels, rotation, through, tilt }
+import ./tree { Move, Side, Tree, is_avl, levels, rotation, subtree, through, tilt }
 
 // A node is lopsided if one side is at least this much taller.
 const lopsided_lean = 3
@@ -33,10 +33,37 @@ pub fn Hint.heavy_side(self) -> Side {
   if @reason is :zigzag { @move.direction } else { @move.direction.opposite() }
 }
 
+// The root is lopsided, and its taller child doesn't lean the other way by two or more.
+spec fn is_worth_lowering(tree: Tree) -> Bool {
+  :node(left, _, right) = tree else return false
+  (tilt(tree) >= 3 and tilt(left) > -2) or (tilt(tree) <= -3 and tilt(right) < 2)
+}
+
+spec fn lowers_lopsided(hint: Hint, tree: Tree) -> Bool {
+  node = subtree(tree, hint.move.route)
+  hint.reason is :lopsided
+    and is_worth_lowering(node)
+    and (hint.move.direction is :right) == (tilt(node) > 0)
+}
+
+// Whether a route ends nearer the root than the other, or as near and no further right.
+spec fn is_no_later(route: [Side], other: [Side]) -> Bool {
+  if route.size != other.size or route.size == 0 { return route.size <= other.size }
+  if route[0] == other[0] { is_no_later(route[1..], other[1..]) } else { route[0] is :left }
+}
+
 // The rotation that a student is shown.
 pub fn hint_for(tree: Tree) -> Hint? {
   claim (result is none) == is_avl(tree)
   claim if lopsidedness(tree) == 0 { result == textbook_hint(tree) }
+
+  // Any other hint lowers a lopsided node, and no node that's worth lowering comes before that one.
+  claim result == textbook_hint(tree) or (result is some(hint) and lowers_lopsided(hint, tree))
+  claim every route: [Side] {
+    if is_worth_lowering(subtree(tree, route)) {
+      result is some(hint) and lowers_lopsided(hint, tree) and is_no_later(hint.move.route, route)
+    }
+  }
 
   lopsided_hint(tree) else textbook_hint(tree)
 }
@@ -46,6 +73,14 @@ pub fn hint_for(tree: Tree) -> Hint? {
 // It passes over one whose taller child leans the other way by two or more. Lifting that child
 // would leave it lopsided in the same place, and the next hint would undo this one, forever.
 fn lopsided_hint(tree: Tree) -> Hint? {
+  claim if result is some(hint) { lowers_lopsided(hint, tree) }
+  claim every route: [Side] {
+    if is_worth_lowering(subtree(tree, route)) {
+      result is some(hint) and is_no_later(hint.move.route, route)
+    }
+  }
+
+  // Its rotation can be made, and brings the end closer.
   claim if result is some(hint) {
     lopsidedness(tree) > 0
       and rotation(tree, hint.move.route, hint.move.direction) is some(after)
