@@ -129,7 +129,10 @@ fn play_homework() {
   follow_hints(terminal, edit screen)
   _ = wait_until(terminal, edit screen, text => text.contains("All steps done."))
   terminal.add("s".bytes)
-  _ = wait_until(terminal, edit screen, text => text.contains("This is the textbook's tree"))
+  _ = wait_until(terminal, edit screen, text => {
+    text.contains("This is the textbook's tree") and text.contains("You took 1 rotation,")
+  })
+
   quit(child, terminal)
 }
 
