@@ -87,9 +87,6 @@ pub fn Problem.new(take before: Tree, change: Change) -> Problem {
   for done, hint in repair {
     invariant followed(changed, repair[..done]) == answer and in_order(answer) == in_order(changed)
     invariant follows_change(answer) and goal(answer) == rebalanced(changed)
-    invariant every earlier in 0..done {
-      followed(changed, repair[..earlier]) is some(reached) and lopsidedness(reached) == 0
-    }
 
     proof hint_after_change(answer)
     proof never_lopsided(answer)

@@ -53,6 +53,8 @@ fn follow_hint(edit app: App) {
 
     // The commands climb to the node that both routes share, go down from there, and then rotate.
     prove if at < climb { command is :walk_up }
+
+    // Each step down takes the route's next side.
     prove if climb <= at < commands.size - 1 {
       command == :walk_down(route[depth]) and route[..depth] + [route[depth]] == route[..depth + 1]
     }
