@@ -661,3 +661,49 @@ test "the hints lead out of a tree whose lopsided root would only swing from sid
   expect player.tree() == "2(-,5(4(3,-),-))"
   expect player.follow_hints() == "right at 5, left at 2" and player.tree() == "4(2(-,3),5)"
 }
+
+const finish_the_zigzag = "If you're halfway through a zigzag, finish it first. "
+  + "Repairing the node that just turned red would undo it."
+
+const start_at_the_bottom = "Start at the lowest red node, and work from the bottom up."
+
+fn Player.red_labels(edit self) -> List<Text> {
+  read_nodes(@frame()).filter(node => node.is_painted_red).map(node => node.label)
+}
+
+// The progress of a student who has learned the earlier lessons, and tried nothing else.
+fn starting(lesson: Lesson) -> Progress {
+  learned = Case.all.filter(case => Int(case.lesson) < Int(lesson))
+  Progress { cases: Map.of(learned, case => (case, Standing { passes: 2 })) }
+}
+
+test "homework's tip says to finish a zigzag whose first half turned a node red" {
+  var player = Player.with_homework("25", from: "50 20 60 10 30")
+  halfway = unwrapped(player.press("←l"))
+  expect player.tree() == "50(30(20(10,25),-),60)" and player.red_labels() == ["[30]", "(50)"]
+  expect halfway.contains(finish_the_zigzag) and not halfway.contains(start_at_the_bottom)
+
+  undone = player.press("u")
+  expect undone.contains(start_at_the_bottom) and not undone.contains("zigzag")
+  expect unwrapped(player.press("l")) == halfway
+  expect not player.press("↑r").contains("zigzag") and player.tree() == "30(20(10,25),50(-,60))"
+}
+
+test "the tip is the usual one if a zigzag's first half turned nothing red" {
+  var player = Player.with_homework("35", from: "50 20 60 10 30")
+  screen = player.press("←l")
+  expect player.tree() == "50(30(20(10,-),35),60)" and player.red_labels() == ["(50)"]
+  expect screen.contains(start_at_the_bottom) and not screen.contains("zigzag")
+}
+
+test "a lesson's tip says to finish a zigzag too, and seeing it isn't a fumble" {
+  var player = Player.new(starting(:zigzags), 6)
+  screen = unwrapped(player.press("→→r"))
+  expect screen.contains("Inserted 79.") and player.red_labels() == ["(74)", "[78]"]
+  expect screen.contains(finish_the_zigzag) and not screen.contains("lowest red node")
+
+  _ = player.press("↑l")
+  expect player.tree() == "43(30(12,40(37,-)),78(74(62,-),86(79,95)))"
+  expect player.app().unsaved.map(finished => (finished.case, finished.outcome))
+    == [(:right_left, :clean)]
+}
