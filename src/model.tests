@@ -15,6 +15,13 @@ pub fn repair_of(tree: Tree) -> Repair {
   repair
 }
 
+// The tree once just its lowest red node is repaired, or none if it has no red node.
+pub fn first_repair(tree: Tree) -> Tree? {
+  (_, value) = try lowest_red(tree)
+  var rotations = List<Text>()
+  repaired_at(tree, value, edit rotations)
+}
+
 fn height(tree: Tree) -> Int {
   if tree is :node(left, _, right) { 1 + max(height(left), height(right)) } else { 0 }
 }

@@ -1,12 +1,13 @@
 // A Session runs the view with no terminal.
 import uuid
+import ./app { commands_for }
 import ./assignment
 import ./attempt { Position }
-import ./helpers { graduate, nodes_of, read_nodes, solve, tree_of, written }
+import ./helpers { every_tree, graduate, nodes_of, read_nodes, solve, tree_of, written }
 import ./hints { hint_for }
-import ./model { repair_of }
+import ./model { first_repair, repair_of }
 import ./progress { Standing }
-import ./tree { Side }
+import ./tree { Move, Side, Tree }
 
 const same_tree = "Same tree as the textbook's."
 const different_tree = "Balanced, but the textbook's tree is different. Press t to see it."
@@ -706,4 +707,62 @@ test "a lesson's tip says to finish a zigzag too, and seeing it isn't a fumble" 
   expect player.tree() == "43(30(12,40(37,-)),78(74(62,-),86(79,95)))"
   expect player.app().unsaved.map(finished => (finished.case, finished.outcome))
     == [(:right_left, :clean)]
+}
+
+// These two draw nothing, so a test can afford to call them for thousands of trees.
+fn Player.make(edit self, move: Move) {
+  for command in commands_for(move, @attempt().position.cursor) { @screen.run(command, 0s) }
+}
+
+fn Player.advice(self) -> Text { advice(@screen).map(run => run.text).join("") }
+
+// Inserting these makes a tree of the same shape, with room for a new value in every gap.
+fn odd_values(tree: Tree) -> List<Int> {
+  :node(left, value, right) = tree else return []
+  [2 * value + 1] + odd_values(left) + odd_values(right)
+}
+
+test "on the textbook's way, the tip names the lowest red node unless its repair would lead back" {
+  set_time_limit(120s)
+  size = each(5..=9)
+  var circles = 0
+  for tree in every_tree(0, size).filter(tree => tree.is_balanced()) {
+    for value in 0..=2 * size {
+      step = if value % 2 == 0 { "{value}" } else { "d{value}" }
+      var player = Player.with_homework(step, from: list_of(odd_values(tree)))
+      for hint in copy player.attempt().problem.repair {
+        before = copy player.attempt().position.tree
+        player.make(hint.move)
+        repaired = first_repair(player.attempt().position.tree) else break
+        if repaired == before { circles += 1 }
+        expect player.advice()
+          == if repaired == before { finish_the_zigzag } else { start_at_the_bottom }
+      }
+    }
+  }
+
+  expect circles > 0
+}
+
+test "in every lesson, the tip says to finish a zigzag exactly when h would" {
+  set_time_limit(120s)
+  lesson = each(Lesson.all)
+  var seed: u64 = 0, halfway_trees = 0
+  while halfway_trees < 3 {
+    var player = Player.new(starting(lesson), seed)
+    for move in player.attempt().position.tree.moves() {
+      player.make(move)
+      if not player.attempt().is_solved() {
+        tip = player.advice()
+        player.screen.run(:hint, 0s)
+        is_halfway = player.advice().contains("halfway through a zigzag")
+        expect tip == if is_halfway { finish_the_zigzag } else { coach.tip(lesson) }
+        if is_halfway { halfway_trees += 1 }
+      }
+
+      player.screen.run(:undo, 0s)
+    }
+
+    seed += 1
+  }
 }
