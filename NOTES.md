@@ -18,15 +18,17 @@
 12. If no node is lopsided, with sides that differ in height by three or more, my hint works from the bottom up, as the textbook does.
 13. The same tree always gets the same rotation as its hint, however I reached it.
 14. The hints for lopsided nodes play no part in the textbook's tree, its rotations or their count.
+15. No tip tells me to take back the first half of the textbook's zigzag.
 
 ## Other rules that a student would notice
-- A fumble is asking for a hint, skipping, or making more rotations than the textbook does, counting those that were undone. A long way round still counts toward the next lesson. Neither a different tree from the textbook's nor a look at it is a fumble.
+- A fumble is asking for a hint, skipping, or making more rotations than the textbook does, counting those that were undone. A long way round still counts toward the next lesson. A different tree from the textbook's isn't a fumble, and nor is a look at it, or seeing a tip.
 - A fumbled case comes around more often than if it had been solved cleanly. Its chance on the progress page can still fall if the repair opens a lesson, since the new cases then share the draw.
 - A new exercise or step shows the balanced tree for a second before the change. A key ends that pause, and acts on the changed tree.
 - After a rotation the cursor keeps its place, so it's on the node that was lifted. Undo puts it back where the rotation was made.
 - A balanced tree can't be rotated further. The student may undo and try another way, but in a lesson only the first result counts.
 - Quitting partway through an exercise counts as nothing, even after a hint or extra rotations, and the next session starts with a new one.
 - A hint rotates the lopsided node that's nearest the root toward its shorter side, and of several that are equally near, the one with the smallest value. The open question has the one exception. Hints aren't always the shortest way out of a tangle.
+- Whenever `h` would say "halfway through a zigzag", the tip says to finish the zigzag first, in every lesson and in homework, even if a stray rotation made that shape.
 - Deleting a node with two children moves its successor up.
 - An exercise for which the textbook takes several rotations can never be solved in one.
 - A mastered case has a weight of 1, one that's being learned 6, and a fumbled one 9 to 18. A fumble takes two clean solves to work off, and no run of fumbles takes more than four.

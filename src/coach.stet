@@ -2,13 +2,22 @@
 import ./app { Command, Verdict, commands_for }
 import ./attempt { Attempt, Position, Refusal }
 import ./desk { Work }
-import ./hints { Hint }
+import ./hints { Hint, hint_for }
 import ./homework { Ending }
 import ./problems { Problem, rebalanced }
 import ./syllabus { Case, Lesson }
 import ./tree { Move, Side, Tree }
 
-pub table tip(lesson: Lesson) -> Str {
+// What's said of an unbalanced tree until the student asks for a hint.
+pub fn tip(work: Work) -> Str {
+  if hint_for(work.attempt().position.tree)?.reason == :half_turned { return zigzag_tip }
+  match work {
+    :lessons(app) => lesson_tip(app.progress.lesson())
+    :homework(_) => homework_tip
+  }
+}
+
+pub table lesson_tip(lesson: Lesson) -> Str {
   :singles       => "Walk to the lowest red node, and rotate it toward its shorter side."
   :zigzags       => "Look at the lowest red node's taller child. If it leans the other way, rotate that child first."
   :deletions     => "After a deletion, the red node's taller child may be level. Then one rotation is enough."
@@ -16,7 +25,10 @@ pub table tip(lesson: Lesson) -> Str {
   :long_cascades => "One deletion can need repairs all the way to the root. Work from the bottom up."
 }
 
-pub const homework_tip = "Start at the lowest red node, and work from the bottom up."
+const homework_tip = "Start at the lowest red node, and work from the bottom up."
+
+const zigzag_tip = "If you're halfway through a zigzag, finish it first. "
+  + "Repairing the node that just turned red would undo it."
 
 fn value_of(node: Tree) -> Int { node.value() else panic("there's no node to talk about") }
 

@@ -225,23 +225,16 @@ fn advice(screen: Screen) -> List<Run> {
   }
 
   match screen.desk.work {
-    :lessons(app) => lesson_advice(app)
+    :lessons(app) if attempt.is_solved() and app.verdict is some(verdict) =>
+      summary(attempt, "{go_on}\n{coach.look_ahead(verdict, app.case)}")
     // The tree on the screen is still the one from before the step.
     :homework(_) if screen.motion is :announcing(_) => []
-    :homework(homework) => homework_advice(homework)
+    :homework(homework) if attempt.is_solved() => homework_summary(homework)
+    else => [Run { text: coach.tip(screen.desk.work) }]
   }
 }
 
-fn lesson_advice(app: App) -> List<Run> {
-  if app.attempt.is_solved() and app.verdict is some(verdict) {
-    summary(app.attempt, "{go_on}\n{coach.look_ahead(verdict, app.case)}")
-  } else {
-    [Run { text: coach.tip(app.progress.lesson()) }]
-  }
-}
-
-fn homework_advice(homework: Homework) -> List<Run> {
-  if not homework.attempt.is_solved() { return [Run { text: coach.homework_tip }] }
+fn homework_summary(homework: Homework) -> List<Run> {
   ending = homework.ending() else return summary(homework.attempt, go_on)
   summary(homework.attempt, "All steps done.\n{coach.describe_ending(ending)}")
 }

@@ -724,10 +724,10 @@ fn odd_values(tree: Tree) -> List<Int> {
 
 test "on the textbook's way, the tip names the lowest red node unless its repair would lead back" {
   set_time_limit(120s)
-  size = each(5..=9)
+  trees = [5, 6, 7, 8, 9].flat_map(size => every_tree(0, size))
   var circles = 0
-  for tree in every_tree(0, size).filter(tree => tree.is_balanced()) {
-    for value in 0..=2 * size {
+  for tree in trees.filter(tree => tree.is_balanced()) {
+    for value in 0..=2 * tree.values().size {
       step = if value % 2 == 0 { "{value}" } else { "d{value}" }
       var player = Player.with_homework(step, from: list_of(odd_values(tree)))
       for hint in copy player.attempt().problem.repair {
@@ -756,7 +756,7 @@ test "in every lesson, the tip says to finish a zigzag exactly when h would" {
         tip = player.advice()
         player.screen.run(:hint, 0s)
         is_halfway = player.advice().contains("halfway through a zigzag")
-        expect tip == if is_halfway { finish_the_zigzag } else { coach.tip(lesson) }
+        expect tip == if is_halfway { finish_the_zigzag } else { coach.lesson_tip(lesson) }
         if is_halfway { halfway_trees += 1 }
       }
 
