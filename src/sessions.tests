@@ -394,3 +394,20 @@ test "a different tree, and a look at the textbook's, still count as one clean s
     expect saved_progress().last_counted.values() == [1]
   })
 }
+
+test "s during the first pause saves nothing" with scenarios {
+  on_a_machine(() => {
+    window = start_command("--seed 1", has_terminal: true)
+    wait_for(window, "Inserting 86…")
+    window.type_text("s")
+    expect quit(window) == 0 and read_file(file) is none
+  })
+}
+
+test "a repeated s saves one skip" with scenarios {
+  on_a_machine(() => {
+    window = open_window("--seed 1")
+    window.type_text("sssss")
+    expect quit(window) == 0 and saved_progress().last_counted.values() == [1]
+  })
+}

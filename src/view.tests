@@ -766,3 +766,34 @@ test "in every lesson, the tip says to finish a zigzag exactly when h would" {
     seed += 1
   }
 }
+
+test "a repeated s skips one exercise, and neither ends nor restarts the next one's pause" {
+  var player = Player.new(Progress {}, 1)
+  expect player.press("").contains("Inserted 86.")
+  for _ in 0..5 {
+    _ = player.tap("s")
+    expect player.wait(100ms).contains("Inserting 75…")
+  }
+
+  expect player.wait(475ms).contains("Inserting 75…")
+  expect player.wait(25ms).contains("Inserted 75.")
+  expect player.app().unsaved.map(finished => (finished.case, finished.outcome))
+    == [(:right_right, :skipped)]
+
+  report = player.press("p")
+  expect report.contains("left-left insertion       ○○        33%")
+    and report.count("needs practice") == 1
+  expect report.contains("right-right insertion     ○○        67%  needs practice")
+}
+
+test "s skips as soon as another key has ended the pause" {
+  var player = Player.new(Progress {}, 1)
+  expect player.tap("").contains("Inserting 86…")
+  expect player.tap("↑s").contains("Inserting 75…")
+  expect player.app().unsaved.map(finished => finished.outcome) == [:skipped]
+}
+
+test "in homework, s doesn't wait for the pause" {
+  var player = Player.with_homework("30 10 20")
+  expect player.tap("\r\rs").contains("All steps done.") and player.tree() == "20(10,30)"
+}
