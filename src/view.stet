@@ -93,7 +93,26 @@ pub fn show(edit screen: Screen) {
   if screen.page is some(page) and not pages.show(page, screen.desk.work) { screen.page = none }
 }
 
+// Every exercise that counts joins the unsaved ones, so this rises with each skip.
+spec fn unsaved_skips(work: Work) -> Int {
+  :lessons(app) = work else return 0
+  app.unsaved.count(finished => finished.outcome is :skipped)
+}
+
 fn Screen.run(edit self, command: Command, now: Duration) {
+  // A new problem starts with a pause, and no command counts a skip until that's over.
+  claim if @desk.shown().problem != (old @desk).shown().problem { @motion == :announcing(now) }
+  claim if old @motion is :announcing(_) {
+    unsaved_skips(@desk.work) == unsaved_skips(old @desk.work)
+  }
+
+  // Nothing else is held back.
+  claim if command is not :skip
+      or old @motion is not :announcing(_)
+      or old @desk.work is :homework(_) {
+    Desk.run(_, command) called
+  }
+
   (problem, position) = (copy @desk.shown().problem, copy @desk.shown().position)
   @desk.run(command)
   if @desk.shown().problem != problem {
