@@ -19,11 +19,12 @@
 13. The same tree always gets the same rotation as its hint, however I reached it.
 14. The hints for lopsided nodes play no part in the textbook's tree, its rotations or their count.
 15. No tip tells me to take back the first half of the textbook's zigzag.
+16. An exercise never counts as skipped before its change has been made on the screen.
 
 ## Other rules that a student would notice
 - A fumble is asking for a hint, skipping, or making more rotations than the textbook does, counting those that were undone. A long way round still counts toward the next lesson. A different tree from the textbook's isn't a fumble, and nor is a look at it, or seeing a tip.
 - A fumbled case comes around more often than if it had been solved cleanly. Its chance on the progress page can still fall if the repair opens a lesson, since the new cases then share the draw.
-- A new exercise or step shows the balanced tree for a second before the change. A key ends that pause, and acts on the changed tree.
+- A new exercise or step shows the balanced tree for a second before the change. A key ends that pause, and acts on the changed tree. But in a lesson `s` does nothing during the pause, and neither ends nor restarts it. Once the change shows it skips, even if it's still being held.
 - After a rotation the cursor keeps its place, so it's on the node that was lifted. Undo puts it back where the rotation was made.
 - A balanced tree can't be rotated further. The student may undo and try another way, but in a lesson only the first result counts.
 - Quitting partway through an exercise counts as nothing, even after a hint or extra rotations, and the next session starts with a new one.

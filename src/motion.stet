@@ -1,5 +1,5 @@
-// How the tree moves between one position and the next. It only affects what's drawn, so a key
-// never has to wait for it.
+// How the tree moves between one position and the next. No key has to wait for it, except that an
+// exercise can't be skipped while it's being announced.
 import ./attempt { Position }
 import ./layout { Room, Spot, arrange, labels, labels_on }
 import ./problems { Problem }

@@ -16,6 +16,9 @@ const file = "/home/ann/.local/state/rotations/progress.json"
 // This repairs the first exercise of seed 3, which is a right-right insertion.
 const repair = "\x1b[C\x1b[Cl"
 
+// The ↑ ends a new exercise's pause, during which s does nothing.
+const skip_at_once = "\x1b[As"
+
 fn on_a_machine(scene: fn()) {
   scenarios.run(main.main, autostart: false, settings: ["HOME=/home/ann"], scene)
 }
@@ -223,9 +226,9 @@ test "a file that's deleted during a session is written again, and later saves a
     window.type_text(repair)
     expect becomes_true(10s, () => saved_passes() == 1)
     remove_file(file)
-    window.type_text("\rs")
+    window.type_text("\r" + skip_at_once)
     expect becomes_true(10s, () => saved_passes() == 1)
-    window.type_text("s")
+    window.type_text(skip_at_once)
     expect quit(window) == 0 and saved_passes() == 1
     expect saved_progress().last_counted.values() == [3]
   })
@@ -236,7 +239,7 @@ test "every exercise that was finished while saves failed is saved in the end" w
     write_file(file, `{"cases":[]}`)
     window = open_window()
     main_host().edit_disk(disk => disk.free_bytes = 0)
-    window.type_text(repair + "\rss")
+    window.type_text(repair + "\r" + skip_at_once.repeat(2))
     wait_for(window, "Progress isn't saved")
 
     main_host().edit_disk(disk => disk.free_bytes = 1_000_000)
@@ -302,7 +305,7 @@ test "whatever is taken away between exercises, the session ends with what it kn
         :parents_deleted => remove_folder("/home/ann/.local")
       }
 
-      window.type_text("s")
+      window.type_text(skip_at_once)
     }
 
     expect quit(window) == 0 and saved_passes() == 1

@@ -113,6 +113,9 @@ fn Screen.run(edit self, command: Command, now: Duration) {
     Desk.run(_, command) called
   }
 
+  // A repeated or held s would otherwise count fumbles for exercises that were never seen.
+  if command is :skip and @motion is :announcing(_) and @desk.work is :lessons(_) { return }
+
   (problem, position) = (copy @desk.shown().problem, copy @desk.shown().position)
   @desk.run(command)
   if @desk.shown().problem != problem {
