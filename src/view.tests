@@ -797,3 +797,40 @@ test "in homework, s doesn't wait for the pause" {
   var player = Player.with_homework("30 10 20")
   expect player.tap("\r\rs").contains("All steps done.") and player.tree() == "20(10,30)"
 }
+
+// A student whose last step has the values from 0 to `last` in one chain, which runs down this
+// side. They're on its root.
+fn Player.with_chain(last: Int, side: Side, size: (Int, Int)) -> Player {
+  var player = Player.with_homework(list_of(List.filled_by(last + 1, at => at)), size: size)
+  edit desk = player.screen.desk
+  for _ in 0..last {
+    desk.run(:skip)
+    desk.run(:next)
+  }
+
+  for _ in 0..=last {
+    while desk.shown().position.selected().child(side.opposite()) is not :empty {
+      desk.run(:rotate(side))
+      expect desk.refusal is none
+    }
+
+    desk.run(:walk_down(side))
+  }
+
+  for _ in 0..last { desk.run(:walk_up) }
+  player
+}
+
+test "a node whose height doesn't fit at the left edge is counted as out of view" {
+  set_time_limit(120s)
+  var player = Player.with_chain(120, :right, (120, 30))
+  screen = player.press("→" + "l".repeat(19))
+  expect screen.contains("On 20:") and player.attempt().position.tree.height() == 102
+  expect not screen.contains("02!") and not screen.contains("(0)")
+  expect screen.contains("101!") and screen.contains("← 1 more (1 red)")
+}
+
+test "the line about the cursor isn't cut inside a height" {
+  var player = Player.with_chain(14, :right, (36, 24))
+  expect player.press("").lines().has("On 0: left height 0, right height …")
+}
