@@ -109,6 +109,29 @@ test "values of any width are drawn whole, in the tightest room, and in view in 
   expect narrow.text().count("(") == shown.size - 1 and narrow.text().count(")") == shown.size - 1
 }
 
+test "across both edges, a node of any widths is drawn whole if it fits, and is otherwise counted" {
+  (value, height, is_red) = (each(7, 42, 365), each(3, 18, 102, 1234), each(false, true))
+  (label, below) = ("({value})", "{height}{if is_red { "!" } else { "" }}")
+  var times_drawn = 0
+  for column in -5..25 {
+    spots = [Spot { value, parent: none, height, is_red, column, row: 0 }]
+    var frame = Frame.new((20, 2))
+    draw_tree(edit frame, spots, Marks {})
+    count = describe_hidden(spots, Marks {}, 20, 2)
+    if count.is_empty() {
+      expect frame.text().words().list().join(" ") == "{label} {below}"
+      times_drawn += 1
+    } else {
+      expect frame.text().is_blank()
+      expect count
+        == "{if column < 10 { "←" } else { "→" }} 1 more{if is_red { " (1 red)" } else { "" }}"
+    }
+  }
+
+  // The label's bracket takes the column after the height's last digit.
+  expect times_drawn == 21 - max(label.size, "{height}".size + 1)
+}
+
 test "counts of three digits fit in 20 columns" {
   chain = tree_of(List.filled_by(400, at => at))
   position = Position { tree: chain, cursor: List.filled(200, Side.right) }

@@ -802,22 +802,22 @@ test "in homework, s doesn't wait for the pause" {
 // side. They're on its root.
 fn Player.with_chain(last: Int, side: Side, size: (Int, Int)) -> Player {
   var player = Player.with_homework(list_of(List.filled_by(last + 1, at => at)), size: size)
-  edit desk = player.screen.desk
+  edit screen = player.screen
   for _ in 0..last {
-    desk.run(:skip)
-    desk.run(:next)
+    screen.run(:skip, 0s)
+    screen.run(:next, 0s)
   }
 
   for _ in 0..=last {
-    while desk.shown().position.selected().child(side.opposite()) is not :empty {
-      desk.run(:rotate(side))
-      expect desk.refusal is none
+    while screen.desk.shown().position.selected().child(side.opposite()) is not :empty {
+      screen.run(:rotate(side), 0s)
+      expect screen.desk.refusal is none
     }
 
-    desk.run(:walk_down(side))
+    screen.run(:walk_down(side), 0s)
   }
 
-  for _ in 0..last { desk.run(:walk_up) }
+  for _ in 0..last { screen.run(:walk_up, 0s) }
   player
 }
 
@@ -833,4 +833,21 @@ test "a node whose height doesn't fit at the left edge is counted as out of view
 test "the line about the cursor isn't cut inside a height" {
   var player = Player.with_chain(14, :right, (36, 24))
   expect player.press("").lines().has("On 0: left height 0, right height …")
+}
+
+fn numbers_in(line: Str) -> List<Int> {
+  line.replace("…", "").words().filter_map(word => word.trim_chars(ascii_set(":,")).to_int())
+}
+
+test "in any width, the numbers on the line about the cursor are the true ones" {
+  side = each(Side.all)
+  var player = Player.with_chain(14, side, (80, 8))
+  numbers = if side is :left { [14, 14, 0] } else { [0, 0, 14] }
+  for columns in 20..=40 {
+    player.session.resize((columns, 8))
+    screen = player.press("")
+    line = screen.lines().first_where(line => line.starts_with("On ")) else panic("no line")
+    shown = numbers_in(line)
+    expect shown == numbers[..shown.size] and (shown.size == 3 or line.ends_with("…"))
+  }
 }
