@@ -60,9 +60,13 @@ fn successor_of(target: Int, tree: Tree) -> Int? {
   if left is :empty { none } else { right.values().first() }
 }
 
-pub fn describe_node(node: Tree) -> Text {
+// A line that's too long is never cut inside a number, which would then read as another.
+pub fn describe_node(node: Tree, columns: Int) -> Text {
   (left, right) = (node.child(:left).height(), node.child(:right).height())
-  "On {value_of(node)}: left height {left}, right height {right}"
+  line = "On {value_of(node)}: left height {left}, right height {right}"
+  if line.size <= columns { return line }
+  end = line.bytes[..columns].find_last_where(byte => not byte.is_digit()) else return ""
+  "{line[..end]}…"
 }
 
 pub fn describe_refusal(refusal: Refusal, selected: Tree, work: Work) -> Text {

@@ -43,9 +43,8 @@ fn draw_branch(edit frame: Frame, parent: Spot, child: Spot) {
 }
 
 fn draw_height(edit frame: Frame, spot: Spot) {
-  digits = "{spot.height}"
   style = if spot.is_red { alarm_style } else { height_style }
-  frame.put(spot.column + 1 - digits.size, spot.row + 1, digits, style)
+  frame.put(height_column(spot), spot.row + 1, "{spot.height}", style)
   if spot.is_red { frame.put(spot.column + 1, spot.row + 1, "!", style) }
 }
 
@@ -54,12 +53,15 @@ fn draw_node(edit frame: Frame, spot: Spot, marks: Marks) {
   label = if is_selected { "[{spot.value}]" } else { "({spot.value})" }
   var style = if spot.is_red { red_style } else { Style { bold: is_selected } }
   if spot.value == marks.leaving { style = Style { color: :magenta, bold: true, strike: true } }
-  frame.put(first_column(spot), spot.row, label, Style { ..style, reverse: is_selected })
+  frame.put(label_column(spot), spot.row, label, Style { ..style, reverse: is_selected })
   if spot.value == marks.hinted { frame.put(spot.column, spot.row - 1, "▼", hint_style) }
 }
 
 // Where the bracket that opens a node's label goes.
-fn first_column(spot: Spot) -> Int { spot.column - "{spot.value}".size }
+fn label_column(spot: Spot) -> Int { spot.column - "{spot.value}".size }
+
+// Where the first digit of its height goes, which can be further left.
+fn height_column(spot: Spot) -> Int { spot.column + 1 - "{spot.height}".size }
 
 // Says how many nodes are off each edge of a frame of this size, as in "↓ 5 more (2 red)". If
 // that's too long for the frame, the edges share one count, and then the word "more" goes.
@@ -91,6 +93,6 @@ fn edge_passed(spot: Spot, marks: Marks, columns: Int, rows: Int) -> Str? {
   last_row = if spot.value == marks.selected { spot.row } else { spot.row + 1 }
   if spot.row < 0 { return "↑" }
   if last_row >= rows { return "↓" }
-  if first_column(spot) < 0 { return "←" }
+  if min(label_column(spot), height_column(spot)) < 0 { return "←" }
   if spot.column + 1 >= columns { "→" } else { none }
 }

@@ -85,7 +85,7 @@ pub fn show(edit screen: Screen) {
 
     now = ui.elapsed()
     ui.canvas((edit frame) => draw_board(edit frame, screen, now))
-    if is_announcing { ui.label("") } else { cursor_line(desk) }
+    if is_announcing { ui.label("") } else { cursor_line(desk, columns) }
     advice_area(screen, columns, rows)
     key_line(desk, columns)
   })
@@ -210,7 +210,7 @@ fn Screen.marks(self) -> Marks {
   marks
 }
 
-fn cursor_line(desk: Desk) {
+fn cursor_line(desk: Desk, columns: Int) {
   selected = desk.shown().position.selected()
   if selected is :empty {
     // The board says that the tree is empty, which is also why no key acts on it.
@@ -221,7 +221,7 @@ fn cursor_line(desk: Desk) {
       bold: true,
     })
   } else {
-    ui.label(coach.describe_node(selected), style: Style { color: :cyan })
+    ui.label(coach.describe_node(selected, columns), style: Style { color: :cyan })
   }
 }
 

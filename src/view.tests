@@ -832,7 +832,7 @@ test "a node whose height doesn't fit at the left edge is counted as out of view
 
 test "the line about the cursor isn't cut inside a height" {
   var player = Player.with_chain(14, :right, (36, 24))
-  expect player.press("").lines().has("On 0: left height 0, right height …")
+  expect player.press("").lines().has("On 0: left height 0, right height…")
 }
 
 fn numbers_in(line: Str) -> List<Int> {
@@ -850,4 +850,17 @@ test "in any width, the numbers on the line about the cursor are the true ones" 
     shown = numbers_in(line)
     expect shown == numbers[..shown.size] and (shown.size == 3 or line.ends_with("…"))
   }
+}
+
+test "in 8 rows, the nodes out of view are counted while saves are failing" {
+  var player = Player.new(Progress {}, 1, (each(80, 20), 8))
+  _ = player.press("")
+  player.screen.save_error = "no such file or folder"
+  (skipped, hinted) = (player.press("s"), player.press("h"))
+  for screen in [skipped, hinted] {
+    expect screen.contains("Progress isn't save") and screen.contains("[20]")
+    expect screen.contains("↓ 5 more")
+  }
+
+  expect unwrapped(hinted).contains("Hint: rotate left at 20. Press l")
 }
