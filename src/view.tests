@@ -864,3 +864,21 @@ test "in 8 rows, the nodes out of view are counted while saves are failing" {
 
   expect unwrapped(hinted).contains("Hint: rotate left at 20. Press l")
 }
+
+test "in a short window, whatever else is showing, each node is drawn or counted" {
+  set_time_limit(120s)
+  has_save_failed = each(false, true)
+  var player = Player.new(Progress {}, 3, (each(20, 45, 80), each(8..=16)))
+  player.screen.save_error = if has_save_failed { "the disk is full" } else { none }
+
+  // These bring up a tip, a refusal, a hint, a finished repair and the textbook's tree.
+  for keys in ["", "↑", "h", "→→", "l", "t"] {
+    screen = player.press(keys)
+    shown = read_nodes(player.frame()).map(node => node.label)
+    hidden = nodes_of(player.attempt().position, none).filter(node => not shown.has(node.label))
+    expect out_of_view(screen, "more") == hidden.size
+    expect out_of_view(screen, "red") == hidden.count(node => node.is_painted_red)
+    expect shown.any(label => label.starts_with("["))
+    expect screen.contains("Progress isn't save") == has_save_failed
+  }
+}
