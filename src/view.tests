@@ -831,8 +831,8 @@ test "a node whose height doesn't fit at the left edge is counted as out of view
 }
 
 test "the line about the cursor isn't cut inside a height" {
-  var player = Player.with_chain(14, :right, (36, 24))
-  expect player.press("").lines().has("On 0: left height 0, right height…")
+  var player = Player.with_chain(14, :left, (21, 24))
+  expect player.press("").lines().has("On 14: left height…")
 }
 
 fn numbers_in(line: Str) -> List<Int> {
