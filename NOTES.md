@@ -20,6 +20,7 @@
 14. The hints for lopsided nodes play no part in the textbook's tree, its rotations or their count.
 15. No tip tells me to take back the first half of the textbook's zigzag.
 16. An exercise never counts as skipped before its change has been made on the screen.
+17. In a window of at least 20 by 8, once a slide has ended, every height that I see is the true one, and each node but mine is drawn whole or counted as out of view.
 
 ## Other rules that a student would notice
 - A fumble is asking for a hint, skipping, or making more rotations than the textbook does, counting those that were undone. A long way round still counts toward the next lesson. A different tree from the textbook's isn't a fumble, and nor is a look at it, or seeing a tip.
@@ -40,7 +41,7 @@
 - If the file or the program's own folder is deleted during a session, the next save writes it again. If it's replaced, as by an older copy, the next save adds to that, and puts back the passes that the session knows of, so no lesson closes. Which cases need practice is then taken from the copy. To go back to an older copy, or to start over, the student has to quit first.
 - The cursor is in view, once a slide has ended, in any window of at least 20 columns by 8 rows. Below 10 rows, or 11 while saves are failing, there may be no room for its height and its `!`.
 - In such a window a hint shows its rotation and at least its next key. Its reason is cut first, and then its later keys, which appear as the student walks.
-- Any node but the selected one is drawn whole, with its value, height and `!`, or else is counted as out of view.
+- Below 9 rows, the warning that saves are failing takes the place of the title.
 - In a narrow window, the line about the cursor ends before a height that it has no room to show whole.
 - The textbook's tree comes from the tree as the change left it: the lowest red node is repaired, with two rotations for a zigzag and otherwise one, until none is red.
 - `t` opens the textbook's tree with the cursor on its root. After the last step it still shows that step's tree, and not the one for the whole list.

@@ -22,6 +22,10 @@ const textbook_style = Style { color: :blue, bold: true }
 const advice_cells = 240
 const advice_paragraphs = 3
 
+// With fewer rows, a warning takes the title's place, so that the board keeps one row for the
+// cursor and one to count what's out of view.
+const rows_for_title_and_warning = 9
+
 const go_on = "Press Enter to go on."
 
 const frame_time = 25ms
@@ -72,7 +76,7 @@ pub fn show(edit screen: Screen) {
   desk = screen.desk
   is_announcing = screen.motion is :announcing(_)
   ui.with_size((columns, rows) => {
-    title_line(desk.work)
+    if screen.save_error is none or rows >= rows_for_title_and_warning { title_line(desk.work) }
     if screen.save_error is some(reason) {
       ui.label("Progress isn't saved: {reason}", style: alarm_style)
     }
