@@ -882,3 +882,23 @@ test "in a short window, whatever else is showing, each node is drawn or counted
     expect screen.contains("Progress isn't save") == has_save_failed
   }
 }
+
+const close_line = "Esc closes this."
+
+test "the arrows scroll the help in a short window, and it opens at its top again" {
+  var player = Player.new(Progress {}, 1, (80, 16))
+  tree = player.press("")
+  top = player.press("?")
+  expect top.contains("The number under a node") and not top.contains(close_line)
+  expect not player.press("↓").contains("The number under a node")
+  expect player.press("↓".repeat(30)).contains(close_line)
+  expect not player.press("↑").contains(close_line)
+  expect player.press("\x1b") == tree and tree.contains("[67]")
+  expect player.press("?") == top
+}
+
+test "the arrows scroll the progress page in a short window" {
+  var player = Player.new(Progress {}, 1, (80, 12))
+  expect not player.press("p").contains(close_line)
+  expect player.press("↓".repeat(30)).contains(close_line)
+}
