@@ -43,6 +43,7 @@
 - In such a window a hint shows its rotation and at least its next key. Its reason is cut first, and then its later keys, which appear as the student walks.
 - Below 9 rows, the warning that saves are failing takes the place of the title.
 - In a narrow window, the line about the cursor ends before a height that it has no room to show whole.
+- Where the help or the progress page doesn't fit, ↓ and ↑ scroll it by a line and stop at its ends, and Page Down, Page Up and the wheel scroll it too. A page opens at its top, and no arrow moves the cursor beneath it.
 - The textbook's tree comes from the tree as the change left it: the lowest red node is repaired, with two rotations for a zigzag and otherwise one, until none is red.
 - `t` opens the textbook's tree with the cursor on its root. After the last step it still shows that step's tree, and not the one for the whole list.
 - In a list, any run of spaces and commas is one separator, and nothing else is, not even a tab. `007` is 7, but `0007`, `+7` and `D7` are malformed.

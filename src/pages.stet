@@ -7,6 +7,8 @@ import ./syllabus { Case }
 
 pub type Page = help | progress
 
+const wheel_lines = 3
+
 const rules = "The number under a node is its height. A node is red, with a !, if its two sides "
   + "differ in height by more than one. Rotate until none is red. Any rotations that get there "
   + "will do."
@@ -47,15 +49,18 @@ pub fn show(page: Page, work: Work) -> Bool {
   var is_open = true
   title = if page is :help { "How to play" } else { "Progress" }
   ui.dialog(page.name, title, width: :fixed(76), () => {
-    match (page, work) {
-      (:help, :lessons(_)) => how_to_play(lesson_help)
-      (:help, :homework(_)) => how_to_play(homework_help)
-      (:progress, :lessons(app)) => report(app.progress)
-      (:progress, :homework(_)) => panic("homework has no progress")
-    }
+    scrolling(() => {
+      match (page, work) {
+        (:help, :lessons(_)) => how_to_play(lesson_help)
+        (:help, :homework(_)) => how_to_play(homework_help)
+        (:progress, :lessons(app)) => report(app.progress)
+        (:progress, :homework(_)) => panic("homework has no progress")
+      }
 
-    ui.label("")
-    ui.label("Esc closes this.", style: Style { dim: true })
+      ui.label("")
+      ui.text("Esc closes this.", style: Style { dim: true })
+    })
+
     for key in [tui.Key.escape, :enter, :char(' '), :char('?'), :char('q')] {
       if ui.is_pressed(key) { is_open = false }
     }
@@ -64,6 +69,24 @@ pub fn show(page: Page, work: Work) -> Bool {
   })
 
   is_open
+}
+
+// A dialog scrolls by itself, but not by the arrows, so its lines go in a column that does.
+fn scrolling(lines: fn()) {
+  name = "lines"
+  ui.scroll(name, takes_focus: false, height: :fit, lines)
+  ui.on_event(event => {
+    match event {
+      :key(:down, :plain) => ui.scroll_by(name, 1)
+      :key(:up, :plain) => ui.scroll_by(name, -1)
+      // The column takes the wheel that's over it. This is for the dialog's border.
+      :mouse(mouse) if mouse.act is :scroll_down => ui.scroll_by(name, wheel_lines)
+      :mouse(mouse) if mouse.act is :scroll_up => ui.scroll_by(name, -wheel_lines)
+      else => return false
+    }
+
+    true
+  })
 }
 
 fn how_to_play(last_lines: Str) {

@@ -938,7 +938,7 @@ test "in any window, the arrows show all of each page a line at a time, and stop
   tree = player.press("")
   var screens: List<List<Text>> = [page_lines(player.press(key))]
   var read = copy screens[0]
-  while read.last() != close_line {
+  while not read.join(" ").ends_with(close_line) {
     lines = page_lines(player.press("↓"))
     expect lines[..lines.size - 1] == read.last_items(lines.size - 1)
     read.push(lines[lines.size - 1])
