@@ -1,7 +1,7 @@
 # Notes
 
 ## Open questions about the spec
-- **What should `h` say where rotating the lopsided node would go around in a circle?** If that node's taller child leans the other way by two or more, the rotation leaves the child lopsided in its place, and the next hint would undo it, forever: `4(1(-,2(-,3)),-)` and `1(-,4(2(-,3),-))` lead to each other. Rule 4 outranks the ticket, so just such a node is passed over. The hint goes to the nearest of the other lopsided nodes, or works from the bottom up if there's none.
+- **Does rule 17 reach beneath the help and the progress page?** It's taken not to. An open page lies over the tree and its count, so its border can cover part of a node or a height until it's closed.
 
 ## Rules that must always hold
 1. My rotations and undos never lose a value or change the sorted order.
@@ -15,12 +15,13 @@
 9. I'm told that my tree is the textbook's exactly when it is, for one step and for the whole list.
 10. After each step, my tree holds exactly the values that my list leaves, in order.
 11. Working my own steps, or looking at the textbook's tree, never changes my saved progress.
-12. If no node is lopsided, with sides that differ in height by three or more, my hint works from the bottom up, as the textbook does.
+12. If no node is lopsided, with sides that differ in height by three or more, my hint works from the bottom up, as the textbook does, except that it finishes what looks like a half-done zigzag before a lower red node.
 13. The same tree always gets the same rotation as its hint, however I reached it.
 14. The hints for lopsided nodes play no part in the textbook's tree, its rotations or their count.
 15. No tip tells me to take back the first half of the textbook's zigzag.
 16. An exercise never counts as skipped before its change has been made on the screen.
 17. In a window of at least 20 by 8, once a slide has ended, every height that I see is the true one, and each node but mine is drawn whole or counted as out of view.
+18. My hint passes over a lopsided node whose taller child leans the other way by two or more, since the next hint would undo that rotation. It goes to the nearest of the other lopsided nodes, or works as in rule 12 if there's none.
 
 ## Other rules that a student would notice
 - A fumble is asking for a hint, skipping, or making more rotations than the textbook does, counting those that were undone. A long way round still counts toward the next lesson. A different tree from the textbook's isn't a fumble, and nor is a look at it, or seeing a tip.
@@ -29,7 +30,7 @@
 - After a rotation the cursor keeps its place, so it's on the node that was lifted. Undo puts it back where the rotation was made.
 - A balanced tree can't be rotated further. The student may undo and try another way, but in a lesson only the first result counts.
 - Quitting partway through an exercise counts as nothing, even after a hint or extra rotations, and the next session starts with a new one.
-- A hint rotates the lopsided node that's nearest the root toward its shorter side, and of several that are equally near, the one with the smallest value. The open question has the one exception. Hints aren't always the shortest way out of a tangle.
+- A hint rotates the lopsided node that's nearest the root toward its shorter side, and of several that are equally near, the one with the smallest value. Rule 18 has the one exception. Hints aren't always the shortest way out of a tangle.
 - Whenever `h` would say "halfway through a zigzag", the tip says to finish the zigzag first, in every lesson and in homework, even if a stray rotation made that shape.
 - Deleting a node with two children moves its successor up.
 - An exercise for which the textbook takes several rotations can never be solved in one.
