@@ -10,6 +10,7 @@ import server/scenarios {
 }
 import ./main
 import ./progress { Progress, Standing }
+import ./syllabus { Case }
 
 const file = "/home/ann/.local/state/rotations/progress.json"
 
@@ -372,7 +373,9 @@ test "a bad list is refused before the screen opens" with scenarios {
     (`--steps -x`, "step 1 (-x) isn't a value of one to three digits"),
     (`--steps ""`, "--steps takes 1 to 200 items, not 0"),
     (`--from "1 2 3" --steps 4`, "--from gives a tree that isn't balanced"),
+    (`--from "1 2 3" --steps x`, "--from gives a tree that isn't balanced"),
     (`--from "2 1 3"`, "--from needs --steps"),
+    (`--steps 1 --seed x`, "--seed has to be an integer"),
   )
 
   on_a_machine(() => {
@@ -412,5 +415,15 @@ test "a repeated s saves one skip" with scenarios {
     window = open_window("--seed 1")
     window.type_text("sssss")
     expect quit(window) == 0 and saved_progress().last_counted.values() == [1]
+  })
+}
+
+test "a repair that's undone before Enter is saved as one clean solve" with scenarios {
+  on_a_machine(() => {
+    window = open_window("--seed 1")
+    window.type_text("lu\r")
+    wait_for(window, "Inserting 75…")
+    expect quit(window) == 0 and saved_progress().last_counted.values() == [1]
+    expect saved_progress().cases == Map.of_pairs([(Case.right_right, Standing { passes: 1 })])
   })
 }

@@ -979,3 +979,83 @@ test "each key that closes a page does so when it's scrolled too" {
   expect player.press(each("\x1b", "\r", " ", "q", "?", key)) == tree
   expect not player.session.has_quit()
 }
+
+test "after a repair is undone, Enter goes on in a lesson, where it has been counted" {
+  var player = Player.new(Progress {}, 1)
+  expect player.press("lu").contains("2 nodes are red.")
+  expect player.tap("\r").contains("Inserting 75…")
+  expect player.app().unsaved.map(finished => (finished.case, finished.outcome))
+    == [(:right_right, :clean)]
+}
+
+test "after a repair is undone, Enter is refused in homework" {
+  var player = Player.with_homework("86 1", from: "67 64 83 85")
+  expect player.press("l").contains("Balanced!")
+  screen = player.press("u\r")
+  expect screen.contains("Step 1 of 2")
+  expect screen.contains("It isn't balanced yet. Press h for a hint, or s to have it solved.")
+}
+
+test "a refusal goes when the textbook's tree opens, and one there outlasts the keys it ignores" {
+  var player = Player.new(Progress {}, 1)
+  expect player.press("lr").contains("It's balanced already. Press Enter, or u to try another way.")
+  expect player.press("t").contains("On 67: left height 1, right height 2")
+  for key in ["↑", "l", "r", "u", "h", "s", "\r"] {
+    expect player.press(key).contains("67 is the root.")
+  }
+
+  expect player.press("t").contains("On 83: left height 2, right height 2")
+}
+
+test "a refusal outlasts the pages and a key that means nothing, until the next command" {
+  var player = Player.new(Progress {}, 1)
+  for keys in ["←←", "??", "pp", "x"] {
+    expect player.press(keys).contains("64 has no left child.")
+  }
+
+  expect player.press("↑").contains("On 67: left height 1, right height 3")
+}
+
+test "the pages and a key that means nothing don't end the pause, but t does" {
+  var player = Player.new(Progress {}, 1)
+  expect player.tap("??ppx").contains("Inserting 86…")
+  screen = player.tap("t")
+  expect screen.contains("Inserted 86.") and screen.contains("Balance the tree first.")
+}
+
+test "in a step that needs no rotation, s clears a refusal and changes nothing else" {
+  var player = Player.with_homework("5 40", from: "20 10 30")
+  expect player.press("←→").contains("10 has no right child.")
+  screen = player.press("s")
+  expect screen.contains("On 10: left height 1, right height 0")
+  expect screen.contains("Step 1 of 2") and screen.contains("No rotation needed.")
+  expect player.tree() == "20(10(5,-),30)"
+}
+
+test "s takes a hint away, and undoing its rotation doesn't bring the hint back" {
+  var player = Player.with_homework("d40", from: "30 20 40 10 25")
+  hinted = player.press("h")
+  expect hinted.contains("Hint: rotate right at 30. Press r")
+  expect hinted.contains("30 is 2 taller on the left. Its child 20 is level, so lift 20 above 30.")
+
+  solved = player.press("←s")
+  expect player.tree() == "20(10,30(25,-))" and solved.contains("[20]")
+  undone = player.press("u")
+  expect player.tree() == "30(20(10,25),-)" and undone.contains("[30]")
+  for screen in [solved, undone] {
+    expect not screen.contains("Hint") and not screen.contains("▼")
+  }
+}
+
+fn last_line(screen: Str) -> Text { screen.lines().last()?.trim_end() else panic("it's blank") }
+
+test "the line of keys is shortened only when all of it doesn't fit" {
+  var player = Player.new(Progress {}, 1, (76, 24))
+  expect last_line(player.press(""))
+    == "←→↓↑ walk  l/r rotate  u undo  h hint  s skip  p progress  ? help  q quit"
+  expect last_line(player.press("l")) == "? help  q quit"
+  expect last_line(player.press("t")) == "←→↓↑ walk  t or Esc back to your tree  q quit"
+
+  var narrow = Player.new(Progress {}, 1, (40, 24))
+  expect last_line(narrow.press("lt")) == "t back  q quit"
+}
