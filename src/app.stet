@@ -4,38 +4,12 @@ part proofs/app
 import random { Rng }
 import uuid { Uuid }
 import ./attempt { Attempt, Outcome, Refusal, only_walked }
+import ./commands { Command, commands_for, shared_steps }
 import ./exercises { Exercise }
 import ./hints { Guide, followed, hint_for }
 import ./progress { Finished, Progress, are_numbered_in_order, is_recorded, keeps_passes }
 import ./syllabus { Case, Lesson }
-import ./tree { Move, Side, is_avl, lifts_a_child, on_the_way, rotation, subtree }
-
-pub type Command =
-  | walk_up
-  | walk_down(Side)
-  | walk_to_taller_child
-  | rotate(Side)
-  | undo
-  | hint
-  | skip
-  | next
-
-// The commands that make a move from where the cursor is, by the shortest walk.
-pub fn commands_for(move: Move, cursor: [Side]) -> List<Command> {
-  shared = shared_steps(move.route, cursor)
-  var commands = List.filled(cursor.size - shared, Command.walk_up)
-  commands.append(move.route[shared..].map(side => Command.walk_down(side)))
-  commands.push(:rotate(move.direction))
-  commands
-}
-
-fn shared_steps(route: [Side], other: [Side]) -> Int {
-  claim 0 <= result <= min(route.size, other.size) and route[..result] == other[..result]
-
-  var shared = 0
-  while shared < other.size and route.get(shared) == other[shared] { shared += 1 }
-  shared
-}
+import ./tree { is_avl, lifts_a_child, on_the_way, rotation, subtree }
 
 // How an exercise was counted, and the lesson that this opened, if any.
 pub data Verdict { outcome: Outcome, opened: Lesson? }
@@ -106,20 +80,20 @@ pub fn App.run(edit self, command: Command) {
   spec moves_on = command is :skip or (command is :next and was_counted)
 
   // Walking leaves the tree alone, and any legal rotation is made, until the tree is balanced.
-  claim if command is :walk_up | :walk_down(_) | :walk_to_taller_child {
+  claim if command is :act(:walk_up | :walk_down(_) | :walk_to_taller_child) {
     only_walked(@attempt, before)
   }
 
-  claim if command is :walk_up and before.position.cursor.last() is some(side) {
+  claim if command is :act(:walk_up) and before.position.cursor.last() is some(side) {
     @attempt.position.cursor + [side] == before.position.cursor
   }
 
-  claim if command is :walk_down(side)
+  claim if command is :act(:walk_down(side))
       and subtree(before.position.tree, before.position.cursor + [side]) is not :empty {
     @attempt.position.cursor == before.position.cursor + [side]
   }
 
-  claim if command is :rotate(direction) {
+  claim if command is :act(:rotate(direction)) {
     if not is_avl(before.position.tree)
         and rotation(before.position.tree, before.position.cursor, direction) is some(after) {
       @attempt.position.tree == after and @refusal is none
@@ -128,11 +102,11 @@ pub fn App.run(edit self, command: Command) {
     }
   }
 
-  claim if command is :hint {
+  claim if command is :act(:hint) {
     @attempt.position == before.position and (@attempt.shows_hint or is_avl(before.position.tree))
   }
 
-  claim if command is :undo and before.history.last() is some(earlier) {
+  claim if command is :act(:undo) and before.history.last() is some(earlier) {
     @attempt.position == earlier.value
   }
 
@@ -142,8 +116,9 @@ pub fn App.run(edit self, command: Command) {
   // Only a rotation or a hint counts against the student, and nothing takes either back.
   claim if not moves_on {
     @attempt.rotations
-        == before.rotations + if command is :rotate(_) and @refusal is none { 1 } else { 0 }
-      and @attempt.has_had_hint == (before.has_had_hint or (command is :hint and @refusal is none))
+        == before.rotations + if command is :act(:rotate(_)) and @refusal is none { 1 } else { 0 }
+      and @attempt.has_had_hint
+        == (before.has_had_hint or (command is :act(:hint) and @refusal is none))
   }
 
   // As soon as no node is red, the repair is accepted.
@@ -190,12 +165,7 @@ pub fn App.mark_saved(edit self, take saved: Progress) {
 
 fn App.carry_out(edit self, command: Command) {
   match command {
-    :walk_up => @attempt.walk_up()
-    :walk_down(side) => @attempt.walk_down(side)
-    :walk_to_taller_child => @attempt.walk_to_taller_child()
-    :rotate(direction) => @attempt.rotate(direction)
-    :undo => @attempt.undo()
-    :hint => @attempt.ask_for_hint()
+    :act(action) => @attempt.act(action)
     :next if @verdict is none => fail Refusal.not_balanced
     :next | :skip => @move_on()
   }

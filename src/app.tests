@@ -1,3 +1,4 @@
+import ./commands { Action }
 import ./helpers { graduate, solve }
 import ./syllabus { Case }
 
@@ -5,7 +6,7 @@ test "a repair is counted once, even if it's undone and made again" {
   var app = App.new(Progress {}, 1, uuid.nil)
   case = app.case
   solve(edit app)
-  app.run(:undo)
+  app.run(:act(:undo))
   solve(edit app)
   app.run(each(Command.next, Command.skip))
   expect app.progress.standing(case) == progress.Standing { passes: 1, trouble: 0 }
@@ -16,7 +17,7 @@ test "a hint or a skip after the repair doesn't make it a fumble" {
   var app = App.new(Progress {}, 1, uuid.nil)
   case = app.case
   solve(edit app)
-  for command in [Command.undo, :hint, :skip] { app.run(command) }
+  for command in [Command.act(:undo), :act(:hint), :skip] { app.run(command) }
   expect app.progress.standing(case) == progress.Standing { passes: 1, trouble: 0 }
 }
 
@@ -47,9 +48,13 @@ test "a student who makes no mistakes meets every lesson in order, and learns ev
 test "after any commands, the hints finish the repair and Enter goes on" (
   seed: u64,
   commands: List<Command>,
+  last_actions: List<Action>,
 ) {
   var app = App.new(graduate(), seed, uuid.nil)
   for command in commands.first_items(40) { app.run(command) }
+
+  // Most commands are a skip or Enter, so it takes these to tangle the tree.
+  for action in last_actions.first_items(40) { app.run(:act(action)) }
   follow_hints(edit app)
   expect app.attempt.is_solved()
 

@@ -1,4 +1,5 @@
 // A student's work on one problem: walking, rotating, undoing and asking for hints.
+import ./commands { Action }
 import ./hints { Hint, followed, hint_for }
 import ./problems { Problem, rebalanced }
 import ./tree {
@@ -118,6 +119,17 @@ pub fn Attempt.has_textbook_tree(self) -> Bool {
   claim result == (@position.tree == rebalanced(@problem.changed))
 
   @position.tree == @problem.answer
+}
+
+pub fn Attempt.act(edit self, action: Action) fails Refusal {
+  match action {
+    :walk_up => @walk_up()
+    :walk_down(side) => @walk_down(side)
+    :walk_to_taller_child => @walk_to_taller_child()
+    :rotate(direction) => @rotate(direction)
+    :undo => @undo()
+    :hint => @ask_for_hint()
+  }
 }
 
 pub fn Attempt.walk_up(edit self) {

@@ -1,6 +1,7 @@
 // What the program says to the student.
-import ./app { Command, Verdict, commands_for }
+import ./app { Verdict }
 import ./attempt { Attempt, Position, Refusal }
+import ./commands { Command, commands_for }
 import ./desk { Work }
 import ./hints { Hint, hint_for }
 import ./homework { Ending }
@@ -105,16 +106,16 @@ fn keys_for(move: Move, cursor: [Side]) -> Text {
 }
 
 table key_name(command: Command) -> Str {
-  :walk_up              => "↑"
-  :walk_down(:left)     => "←"
-  :walk_down(:right)    => "→"
-  :walk_to_taller_child => "↓"
-  :rotate(:left)        => "l"
-  :rotate(:right)       => "r"
-  :undo                 => "u"
-  :hint                 => "h"
-  :skip                 => "s"
-  :next                 => "Enter"
+  :act(:walk_up)              => "↑"
+  :act(:walk_down(:left))     => "←"
+  :act(:walk_down(:right))    => "→"
+  :act(:walk_to_taller_child) => "↓"
+  :act(:rotate(:left))        => "l"
+  :act(:rotate(:right))       => "r"
+  :act(:undo)                 => "u"
+  :act(:hint)                 => "h"
+  :skip                       => "s"
+  :next                       => "Enter"
 }
 
 pub fn explain(hint: Hint, tree: Tree) -> Text {

@@ -1,6 +1,7 @@
 // What's in front of the student: their own work, or the textbook's tree laid over it.
-import ./app { App, Command }
+import ./app { App }
 import ./attempt { Attempt, Refusal }
+import ./commands { Command }
 import ./homework { Homework }
 import ./tree { is_avl }
 
@@ -65,19 +66,14 @@ pub fn Desk.run(edit self, command: Command) {
 
 // These do nothing at all, and so leave even the last refusal on the screen.
 fn Desk.ignores(self, command: Command) -> Bool {
-  if @textbook is not none { return command is :rotate(_) | :undo | :hint | :skip | :next }
+  if @textbook is not none { return not (command is :act(action) and action.is_walk()) }
   command is :next and @work is :homework(homework) and homework.is_done()
 }
 
 fn Desk.carry_out(edit self, command: Command) {
   if edit @textbook is some(textbook) {
-    match command {
-      :walk_up => textbook.walk_up()
-      :walk_down(side) => textbook.walk_down(side)
-      :walk_to_taller_child => textbook.walk_to_taller_child()
-      :rotate(_) | :undo | :hint | :skip | :next => panic("the textbook's tree is only walked")
-    }
-
+    :act(action) = command else panic("the textbook's tree is only walked")
+    textbook.act(action)
     return
   }
 

@@ -49,9 +49,9 @@ pub fn every_tree(low: Int, high: Int) -> List<Tree> {
 // Makes the textbook's repair, without asking for a hint.
 pub fn solve(edit app: App) {
   while textbook_hint(app.attempt.position.tree) is some(hint) {
-    while not app.attempt.position.cursor.is_empty() { app.run(:walk_up) }
-    for side in hint.move.route { app.run(:walk_down(side)) }
-    app.run(:rotate(hint.move.direction))
+    while not app.attempt.position.cursor.is_empty() { app.run(:act(:walk_up)) }
+    for side in hint.move.route { app.run(:act(:walk_down(side))) }
+    app.run(:act(:rotate(hint.move.direction)))
   }
 }
 

@@ -1,7 +1,7 @@
 // Working through an assignment, one step after another on the student's own tree.
-import ./app { Command }
 import ./assignment { Assignment, is_left }
 import ./attempt { Attempt, Refusal, only_walked }
+import ./commands { Command }
 import ./problems { Change, Problem, changed_by, rebalanced }
 import ./tree { Tree, in_order, is_avl, is_search_tree, rotation }
 
@@ -95,31 +95,26 @@ pub fn Homework.run(edit self, command: Command) fails Refusal {
   claim if command is :skip { @attempt.position.tree == rebalanced(before.problem.changed) }
 
   // The other commands work as in a lesson.
-  claim if command is :walk_up | :walk_down(_) | :walk_to_taller_child {
+  claim if command is :act(:walk_up | :walk_down(_) | :walk_to_taller_child) {
     only_walked(@attempt, before)
   }
 
-  claim if command is :rotate(direction)
+  claim if command is :act(:rotate(direction))
       and not is_balanced
       and rotation(before.position.tree, before.position.cursor, direction) is some(after) {
     @attempt.position.tree == after
   }
 
-  claim if command is :undo and before.history.last() is some(earlier) {
+  claim if command is :act(:undo) and before.history.last() is some(earlier) {
     @attempt.position == earlier.value
   }
 
-  claim if command is :hint {
+  claim if command is :act(:hint) {
     @attempt.position == before.position and (@attempt.shows_hint or is_balanced)
   }
 
   match command {
-    :walk_up => @attempt.walk_up()
-    :walk_down(side) => @attempt.walk_down(side)
-    :walk_to_taller_child => @attempt.walk_to_taller_child()
-    :rotate(direction) => @attempt.rotate(direction)
-    :undo => @attempt.undo()
-    :hint => @attempt.ask_for_hint()
+    :act(action) => @attempt.act(action)
     :skip => if @attempt.problem.par() > 0 { @attempt = Attempt.by_the_textbook(@attempt.problem) }
     :next if not @attempt.is_solved() => fail Refusal.not_balanced
     :next => if not @is_done() { @start_next_step() }

@@ -1,5 +1,5 @@
-import ./app { commands_for }
 import ./assignment { parse }
+import ./commands { commands_for }
 import ./helpers { written }
 import ./hints { hint_for }
 import ./model { repair_of }
@@ -25,12 +25,12 @@ test "a step is left only while it's balanced, and undo doesn't reach back into 
   var homework = at_step(3, "1 2 3 4")
   expect homework.run(:next) fails :not_balanced
   homework.make(left_at_root)
-  homework.run(:undo)
+  homework.run(:act(:undo))
   expect homework.run(:next) fails :not_balanced
   homework.make(left_at_root)
   homework.run(:next)
   expect homework.step == 4 and written(homework.attempt.position.tree) == "2(1,3(-,4))"
-  expect homework.run(:undo) fails :nothing_to_undo
+  expect homework.run(:act(:undo)) fails :nothing_to_undo
 }
 
 test "a skip replaces even a finished repair with the textbook's, which undo takes back" {
@@ -39,9 +39,9 @@ test "a skip replaces even a finished repair with the textbook's, which undo tak
   expect homework.ending() == :different(5)
   homework.run(:skip)
   expect homework.ending() == :same and homework.attempt.rotations == 1
-  homework.run(:undo)
+  homework.run(:act(:undo))
   expect written(homework.attempt.position.tree) == "20(10,30(-,40(-,50)))"
-  expect homework.ending() is none and homework.run(:undo) fails :nothing_to_undo
+  expect homework.ending() is none and homework.run(:act(:undo)) fails :nothing_to_undo
 }
 
 test "a tree that leaves the textbook's, rejoins it and leaves it again is named for the first" {

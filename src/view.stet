@@ -1,9 +1,10 @@
 // What the screen shows, and what each key does.
 import extra/term_ui as ui
 import extra/tui { Frame, Key, Run, Style }
-import ./app { App, Command }
+import ./app { App }
 import ./attempt { Attempt }
 import ./coach
+import ./commands { Command }
 import ./desk { Desk, Work }
 import ./drawing { Marks, alarm_style, hint_style }
 import ./homework { Homework }
@@ -30,15 +31,15 @@ const go_on = "Press Enter to go on."
 
 const frame_time = 25ms
 
-const commands: List<(Key, Command)> = [
-  (:up, :walk_up),
-  (:left, :walk_down(:left)),
-  (:right, :walk_down(:right)),
-  (:down, :walk_to_taller_child),
-  (:char('l'), :rotate(:left)),
-  (:char('r'), :rotate(:right)),
-  (:char('u'), :undo),
-  (:char('h'), :hint),
+const bindings: List<(Key, Command)> = [
+  (:up, :act(:walk_up)),
+  (:left, :act(:walk_down(:left))),
+  (:right, :act(:walk_down(:right))),
+  (:down, :act(:walk_to_taller_child)),
+  (:char('l'), :act(:rotate(:left))),
+  (:char('r'), :act(:rotate(:right))),
+  (:char('u'), :act(:undo)),
+  (:char('h'), :act(:hint)),
   (:char('s'), :skip),
   (:enter, :next),
   (:char(' '), :next),
@@ -53,7 +54,7 @@ pub data Screen {
 
 // This runs again after every key or timer, so change the state only inside a handler.
 pub fn show(edit screen: Screen) {
-  for (key, command) in commands {
+  for (key, command) in bindings {
     if ui.is_pressed(key) { screen.run(command, ui.elapsed()) }
   }
 

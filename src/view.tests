@@ -1,8 +1,8 @@
 // A Session runs the view with no terminal.
 import uuid
-import ./app { commands_for }
 import ./assignment
 import ./attempt { Position }
+import ./commands { commands_for }
 import ./helpers { every_tree, graduate, nodes_of, read_nodes, solve, tree_of, written }
 import ./hints { hint_for }
 import ./model { first_repair, repair_of }
@@ -97,11 +97,11 @@ fn Player.with_largest(size: (Int, Int)) -> Player {
 // Makes a chain that runs down through these sides, and goes back up to the root.
 fn Player.tangle(edit self, sides: [Side]) {
   for side in sides {
-    for _ in 0..32 { @screen.desk.run(:rotate(side)) }
-    @screen.desk.run(:walk_down(side))
+    for _ in 0..32 { @screen.desk.run(:act(:rotate(side))) }
+    @screen.desk.run(:act(:walk_down(side)))
   }
 
-  for _ in sides { @screen.desk.run(:walk_up) }
+  for _ in sides { @screen.desk.run(:act(:walk_up)) }
 }
 
 // The screen's words, whichever rows they were wrapped onto.
@@ -754,13 +754,13 @@ test "in every lesson, the tip says to finish a zigzag exactly when h would" {
       player.make(move)
       if not player.attempt().is_solved() {
         tip = player.advice()
-        player.screen.run(:hint, 0s)
+        player.screen.run(:act(:hint), 0s)
         is_halfway = player.advice().contains("halfway through a zigzag")
         expect tip == if is_halfway { finish_the_zigzag } else { coach.lesson_tip(lesson) }
         if is_halfway { halfway_trees += 1 }
       }
 
-      player.screen.run(:undo, 0s)
+      player.screen.run(:act(:undo), 0s)
     }
 
     seed += 1
@@ -810,14 +810,14 @@ fn Player.with_chain(last: Int, side: Side, size: (Int, Int)) -> Player {
 
   for _ in 0..=last {
     while screen.desk.shown().position.selected().child(side.opposite()) is not :empty {
-      screen.run(:rotate(side), 0s)
+      screen.run(:act(:rotate(side)), 0s)
       expect screen.desk.refusal is none
     }
 
-    screen.run(:walk_down(side), 0s)
+    screen.run(:act(:walk_down(side)), 0s)
   }
 
-  for _ in 0..last { screen.run(:walk_up, 0s) }
+  for _ in 0..last { screen.run(:act(:walk_up), 0s) }
   player
 }
 

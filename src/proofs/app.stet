@@ -28,7 +28,7 @@ fn follow_hint(edit app: App) {
 
   claim if is_avl(app.attempt.position.tree) { app.verdict is not none }
 
-  app.run(:hint)
+  app.run(:act(:hint))
   hint = app.attempt.hint() else return
   commands = commands_for(hint.move, app.attempt.position.cursor)
 
@@ -52,16 +52,17 @@ fn follow_hint(edit app: App) {
     spec depth = shared + at - climb
 
     // The commands climb to the node that both routes share, go down from there, and then rotate.
-    prove if at < climb { command is :walk_up }
+    prove if at < climb { command is :act(:walk_up) }
 
     // Each step down takes the route's next side.
     prove if climb <= at < commands.size - 1 {
-      command == :walk_down(route[depth]) and route[..depth] + [route[depth]] == route[..depth + 1]
+      command == :act(:walk_down(route[depth]))
+        and route[..depth] + [route[depth]] == route[..depth + 1]
     }
 
     // The last command finds the cursor at the end of the route.
     prove if at == commands.size - 1 {
-      command == :rotate(hint.move.direction) and depth == route.size
+      command == :act(:rotate(hint.move.direction)) and depth == route.size
     }
 
     proof on_the_way(start.tree, route, (depth + 1).clamp(0, route.size))
