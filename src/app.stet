@@ -21,8 +21,6 @@ pub type App {
   pub readonly attempt: Attempt,
   // It stays if the student undoes the repair to try another way, so that it isn't counted twice.
   pub readonly verdict: Verdict? = none,
-  // Why the last command did nothing.
-  pub readonly refusal: Refusal? = none,
   // These are in `progress`, but not yet known to be on the disk.
   pub readonly unsaved: List<Finished> = [],
   // No other session has this id, even one with the same seed.
@@ -30,6 +28,8 @@ pub type App {
   rng: Rng,
 }
   claim not is_avl(@attempt.problem.changed)
+  // As soon as no node is red, the repair is accepted.
+  claim if is_avl(@attempt.position.tree) { @verdict is not none }
   claim are_numbered_in_order(@unsaved)
   claim every finished in @unsaved {
     finished.session == @session and @progress.has_counted(finished)
@@ -74,7 +74,7 @@ spec fn has_one_more(after: App, before: App, outcome: Outcome) -> Bool {
     and not before.progress.has_counted(last)
 }
 
-pub fn App.run(edit self, command: Command) {
+pub fn App.run(edit self, command: Command) fails Refusal {
   spec before = old @attempt
   spec was_counted = old @verdict is not none
   spec moves_on = command is :skip or (command is :next and was_counted)
@@ -96,9 +96,9 @@ pub fn App.run(edit self, command: Command) {
   claim if command is :act(:rotate(direction)) {
     if not is_avl(before.position.tree)
         and rotation(before.position.tree, before.position.cursor, direction) is some(after) {
-      @attempt.position.tree == after and @refusal is none
+      @attempt.position.tree == after and succeeds
     } else {
-      @attempt == before and @refusal is not none
+      @attempt == before and fails
     }
   }
 
@@ -111,25 +111,18 @@ pub fn App.run(edit self, command: Command) {
   }
 
   // A command that's refused leaves the student's work as it was.
-  claim if @refusal is not none { @attempt == before }
+  claim if fails { @attempt == before }
 
   // Only a rotation or a hint counts against the student, and nothing takes either back.
   claim if not moves_on {
     @attempt.rotations
-        == before.rotations + if command is :act(:rotate(_)) and @refusal is none { 1 } else { 0 }
-      and @attempt.has_had_hint
-        == (before.has_had_hint or (command is :act(:hint) and @refusal is none))
+        == before.rotations + if command is :act(:rotate(_)) and succeeds { 1 } else { 0 }
+      and @attempt.has_had_hint == (before.has_had_hint or (command is :act(:hint) and succeeds))
   }
 
-  // As soon as no node is red, the repair is accepted.
-  claim if is_avl(@attempt.position.tree) { @verdict is not none }
-
-  // Then Enter goes on to a new exercise. Nothing else does but a skip.
+  // Once the repair is accepted, Enter goes on to a new exercise. Nothing else does but a skip.
   claim if moves_on {
-    is_untouched(@attempt)
-      and @verdict is none
-      and @refusal is none
-      and @progress.is_open(@case.lesson)
+    is_untouched(@attempt) and @verdict is none and succeeds and @progress.is_open(@case.lesson)
   } else {
     @attempt.problem == before.problem and @case == old @case
   }
@@ -145,13 +138,20 @@ pub fn App.run(edit self, command: Command) {
       and (moves_on or @verdict == old @verdict)
   }
 
-  claim every lesson: Lesson {
-    if (old @progress).is_open(lesson) { @progress.is_open(lesson) }
+  match command {
+    :act(action) => @attempt.act(action)
+    :next => if @verdict is none { fail Refusal.not_balanced }
+    :skip => {}
   }
 
-  @refusal = none
-  @carry_out(command) catch refusal { @refusal = refusal }
-  if @attempt.is_solved() { @count_exercise() }
+  if @verdict is none and (command is :skip or @attempt.is_solved()) {
+    number = @progress.last_number(@session) + 1
+    finished = Finished { session: @session, number, case: @case, outcome: @attempt.outcome() }
+    @verdict = count_exercise(edit @progress, finished)
+    @unsaved.push(finished)
+  }
+
+  if command is :next | :skip { @move_on() }
 }
 
 // Takes the progress that was saved, which may include another window's.
@@ -163,34 +163,23 @@ pub fn App.mark_saved(edit self, take saved: Progress) {
   @unsaved.clear()
 }
 
-fn App.carry_out(edit self, command: Command) {
-  match command {
-    :act(action) => @attempt.act(action)
-    :next if @verdict is none => fail Refusal.not_balanced
-    :next | :skip => @move_on()
-  }
-}
-
 fn App.move_on(edit self) {
-  // The result that has just been counted is in the weights that the next exercise is drawn by.
+  // The result has been counted, so it's in the weights that the next exercise is drawn by.
+  proved require @verdict is not none
   claim any draw_exercise(drawn_from, _) returned drawn {
     identical(drawn_from, @progress) and @case == drawn.case and @attempt.problem == drawn.problem
   }
 
-  @count_exercise()
   exercise = draw_exercise(@progress, edit @rng)
   @case = exercise.case
   @attempt = Attempt.new(exercise.problem)
   @verdict = none
 }
 
-fn App.count_exercise(edit self) {
-  if @verdict is not none { return }
-  (outcome, lesson_before) = (@attempt.outcome(), @progress.lesson())
-  number = @progress.last_number(@session) + 1
-  finished = Finished { session: @session, number, case: @case, outcome }
-  @progress.count(finished)
-  @unsaved.push(finished)
-  lesson = @progress.lesson()
-  @verdict = Verdict { outcome, opened: if lesson != lesson_before { lesson } else { none } }
+fn count_exercise(edit progress: Progress, finished: Finished) -> Verdict {
+  lesson_before = progress.lesson()
+  progress.count(finished)
+  lesson = progress.lesson()
+  opened = if lesson != lesson_before { lesson } else { none }
+  Verdict { outcome: finished.outcome, opened }
 }

@@ -24,10 +24,10 @@ test "a hint or a skip after the repair doesn't make it a fumble" {
 test "only a skip leaves an unsolved exercise, and it's a fumble" {
   var app = App.new(Progress {}, 1, uuid.nil)
   (case, problem) = (app.case, app.attempt.problem)
-  app.run(:next)
-  expect app.refusal == :not_balanced and app.attempt.problem == problem
-  app.run(:skip)
-  expect app.refusal is none and app.attempt.problem != problem
+  expect app.run(:next) fails :not_balanced
+  expect app.attempt.problem == problem
+  expect app.run(:skip) succeeds
+  expect app.attempt.problem != problem
   expect app.progress.standing(case).trouble > 0
 }
 
@@ -51,14 +51,19 @@ test "after any commands, the hints finish the repair and Enter goes on" (
   last_actions: List<Action>,
 ) {
   var app = App.new(graduate(), seed, uuid.nil)
-  for command in commands.first_items(40) { app.run(command) }
+  for command in commands.first_items(40) {
+    app.run(command) catch _ {}
+  }
 
   // Most commands are a skip or Enter, so it takes these to tangle the tree.
-  for action in last_actions.first_items(40) { app.run(:act(action)) }
+  for action in last_actions.first_items(40) {
+    app.run(:act(action)) catch _ {}
+  }
+
   follow_hints(edit app)
   expect app.attempt.is_solved()
 
   counted = app.unsaved
-  app.run(:next)
-  expect app.refusal is none and not app.attempt.is_solved() and app.unsaved == counted
+  expect app.run(:next) succeeds
+  expect not app.attempt.is_solved() and app.unsaved == counted
 }

@@ -7,6 +7,9 @@ pub type Action = walk_up | walk_down(Side) | walk_to_taller_child | rotate(Side
 // A lesson and homework each give `skip` and `next` a meaning of their own.
 pub type Command = act(Action) | skip | next
 
+// The failure of a command that means nothing just now. Unlike a refusal, the student isn't told.
+pub data Ignored {}
+
 pub fn Action.is_walk(self) -> Bool { self is :walk_up | :walk_down(_) | :walk_to_taller_child }
 
 // The commands that make a move from where the cursor is, by the shortest walk.

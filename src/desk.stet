@@ -1,7 +1,7 @@
 // What's in front of the student: their own work, or the textbook's tree laid over it.
 import ./app { App }
 import ./attempt { Attempt, Refusal }
-import ./commands { Command }
+import ./commands { Command, Ignored }
 import ./homework { Homework }
 import ./tree { is_avl }
 
@@ -59,29 +59,25 @@ pub fn Desk.run(edit self, command: Command) {
   claim before App.run(_, given) { given == command }
   claim (@work is :homework(_)) == (old @work is :homework(_))
 
-  if @ignores(command) { return }
-  @refusal = none
-  @carry_out(command) catch refusal { @refusal = refusal }
-}
-
-// These do nothing at all, and so leave even the last refusal on the screen.
-fn Desk.ignores(self, command: Command) -> Bool {
-  if @textbook is not none { return not (command is :act(action) and action.is_walk()) }
-  command is :next and @work is :homework(homework) and homework.is_done()
-}
-
-fn Desk.carry_out(edit self, command: Command) {
-  if edit @textbook is some(textbook) {
-    :act(action) = command else panic("the textbook's tree is only walked")
-    textbook.act(action)
+  @carry_out(command) catch failure {
+    // A command that's ignored leaves even the last refusal on the screen.
+    if failure is Refusal(refusal) { @refusal = refusal }
     return
   }
 
-  match edit @work {
-    :lessons(app) => {
-      app.run(command)
-      if app.refusal is some(refusal) { fail refusal }
+  @refusal = none
+}
+
+fn Desk.carry_out(edit self, command: Command) fails Refusal | Ignored {
+  if edit @textbook is some(textbook) {
+    match command {
+      :act(action) if action.is_walk() => textbook.act(action)
+      else => fail Ignored {}
     }
-    :homework(homework) => homework.run(command)
+  } else {
+    match edit @work {
+      :lessons(app) => app.run(command)
+      :homework(homework) => homework.run(command)
+    }
   }
 }

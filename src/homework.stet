@@ -1,7 +1,7 @@
 // Working through an assignment, one step after another on the student's own tree.
 import ./assignment { Assignment, is_left }
 import ./attempt { Attempt, Refusal, only_walked }
-import ./commands { Command }
+import ./commands { Command, Ignored }
 import ./problems { Change, Problem, changed_by, rebalanced }
 import ./tree { Tree, in_order, is_avl, is_search_tree, rotation }
 
@@ -74,7 +74,7 @@ pub fn Homework.ending(self) -> Ending? {
   :different(@first_difference else @step)
 }
 
-pub fn Homework.run(edit self, command: Command) fails Refusal {
+pub fn Homework.run(edit self, command: Command) fails Refusal | Ignored {
   spec before = old @attempt
   spec is_balanced = is_avl(before.position.tree)
   claim @assignment == old @assignment
@@ -117,7 +117,8 @@ pub fn Homework.run(edit self, command: Command) fails Refusal {
     :act(action) => @attempt.act(action)
     :skip => if @attempt.problem.par() > 0 { @attempt = Attempt.by_the_textbook(@attempt.problem) }
     :next if not @attempt.is_solved() => fail Refusal.not_balanced
-    :next => if not @is_done() { @start_next_step() }
+    :next if @is_done() => fail Ignored {}
+    :next => @start_next_step()
   }
 }
 

@@ -93,9 +93,10 @@ test "any homework, however it's worked, has the model's values and ending" (
       repair_of(if values[at].has(value) { book.inserted(value) } else { book.deleted(value) }).tree
     if own != book { differences.push(at + 1) }
     expect (homework.ending() is none) == (at + 1 < steps.size)
-    homework.run(:next)
+    if at + 1 < steps.size { homework.run(:next) }
   }
 
+  expect homework.run(:next) fails Ignored {}
   is_same = homework.attempt.position.tree == book
   expect homework.ending() == if is_same { Ending.same } else { Ending.different(differences[0]) }
 }

@@ -28,7 +28,7 @@ fn follow_hint(edit app: App) {
 
   claim if is_avl(app.attempt.position.tree) { app.verdict is not none }
 
-  app.run(:act(:hint))
+  app.run(:act(:hint)) catch _ { return }
   hint = app.attempt.hint() else return
   commands = commands_for(hint.move, app.attempt.position.cursor)
 
@@ -66,6 +66,6 @@ fn follow_hint(edit app: App) {
     }
 
     proof on_the_way(start.tree, route, (depth + 1).clamp(0, route.size))
-    app.run(command)
+    app.run(command) catch _ {}
   }
 }
