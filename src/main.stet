@@ -11,8 +11,9 @@ import ./app { App }
 import ./assignment { Assignment }
 import ./desk { Desk }
 import ./homework { Homework }
+import ./screen { Screen }
 import ./storage { Place }
-import ./view { Screen }
+import ./view
 
 claim never uses files except [storage.default_place, storage.load, storage.save]
 

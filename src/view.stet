@@ -1,17 +1,16 @@
-// What the screen shows, and what each key does.
+// Lays the screen out, from the title to the line of keys.
 import extra/term_ui as ui
-import extra/tui { Frame, Key, Run, Style }
-import ./app { App }
+import extra/tui { Run, Style }
 import ./attempt { Attempt }
+import ./board
 import ./coach
-import ./commands { Command }
 import ./desk { Desk, Work }
-import ./drawing { Marks, alarm_style, hint_style }
+import ./drawing { alarm_style, hint_style }
 import ./homework { Homework }
-import ./layout { Room, Spot }
-import ./motion { Motion }
-import ./pages { Page, pips }
+import ./keys
+import ./pages { pips }
 import ./progress { Progress, passes_to_learn }
+import ./screen { Screen }
 import ./syllabus { Case, Lesson }
 
 const bold = Style { bold: true }
@@ -31,45 +30,9 @@ const go_on = "Press Enter to go on."
 
 const frame_time = 25ms
 
-const bindings: List<(Key, Command)> = [
-  (:up, :act(:walk_up)),
-  (:left, :act(:walk_down(:left))),
-  (:right, :act(:walk_down(:right))),
-  (:down, :act(:walk_to_taller_child)),
-  (:char('l'), :act(:rotate(:left))),
-  (:char('r'), :act(:rotate(:right))),
-  (:char('u'), :act(:undo)),
-  (:char('h'), :act(:hint)),
-  (:char('s'), :skip),
-  (:enter, :next),
-  (:char(' '), :next),
-]
-
-pub data Screen {
-  desk: Desk,
-  motion: Motion = :announcing(0s),
-  page: Page? = none,
-  save_error: Text? = none,
-}
-
 // This runs again after every key or timer, so change the state only inside a handler.
 pub fn show(edit screen: Screen) {
-  for (key, command) in bindings {
-    if ui.is_pressed(key) { screen.run(command, ui.elapsed()) }
-  }
-
-  is_looking = screen.desk.textbook is not none
-  if ui.is_pressed(:char('t')) or (is_looking and ui.is_pressed(:escape)) {
-    screen.toggle_textbook(ui.elapsed())
-  }
-
-  if not is_looking and ui.is_pressed(:char('?')) { screen.page = :help }
-  if not is_looking and screen.desk.work is :lessons(_) and ui.is_pressed(:char('p')) {
-    screen.page = :progress
-  }
-
-  if ui.is_pressed(:char('q')) { ui.quit() }
-
+  keys.handle(edit screen)
   if screen.motion is not :still and ui.every("frame", frame_time) {
     screen.motion.advance(screen.desk.shown().problem, ui.elapsed())
   }
@@ -89,57 +52,13 @@ pub fn show(edit screen: Screen) {
     }
 
     now = ui.elapsed()
-    ui.canvas((edit frame) => draw_board(edit frame, screen, now))
+    ui.canvas((edit frame) => board.draw(edit frame, screen, now))
     if is_announcing { ui.label("") } else { cursor_line(desk, columns) }
     advice_area(screen, columns, rows)
     key_line(desk, columns)
   })
 
   if screen.page is some(page) and not pages.show(page, screen.desk.work) { screen.page = none }
-}
-
-// Every exercise that counts joins the unsaved ones, so this rises with each skip.
-spec fn unsaved_skips(work: Work) -> Int {
-  :lessons(app) = work else return 0
-  app.unsaved.count(finished => finished.outcome is :skipped)
-}
-
-fn Screen.run(edit self, command: Command, now: Duration) {
-  // A new problem starts with a pause, and no command counts a skip until that's over.
-  claim if @desk.shown().problem != (old @desk).shown().problem { @motion == :announcing(now) }
-  claim if old @motion is :announcing(_) {
-    unsaved_skips(@desk.work) == unsaved_skips(old @desk.work)
-  }
-
-  // Nothing else is held back.
-  claim if command is not :skip
-      or old @motion is not :announcing(_)
-      or old @desk.work is :homework(_) {
-    Desk.run(_, command) called
-  }
-
-  // A repeated or held s would otherwise count fumbles for exercises that were never seen.
-  if command is :skip and @motion is :announcing(_) and @desk.work is :lessons(_) { return }
-
-  (problem, position) = (copy @desk.shown().problem, copy @desk.shown().position)
-  @desk.run(command)
-  if @desk.shown().problem != problem {
-    @motion = :announcing(now)
-  } else if @desk.shown().position.tree != position.tree {
-    @motion = :sliding(position, now)
-  } else {
-    @motion.end_announcement(problem, now)
-  }
-}
-
-// One tree replaces the other at once, since a slide would look like a change to the student's.
-fn Screen.toggle_textbook(edit self, now: Duration) {
-  @desk.toggle_textbook()
-  if @desk.refusal is none {
-    @motion = :still
-  } else {
-    @motion.end_announcement(@desk.shown().problem, now)
-  }
 }
 
 fn title_line(work: Work) {
@@ -173,46 +92,6 @@ fn task_line(desk: Desk) {
     [Run { text: "{coach.describe_change(desk.shown().problem)} " }, state],
     wraps: false,
   )
-}
-
-// The last row says what's out of view.
-fn draw_board(edit frame: Frame, screen: Screen, now: Duration) {
-  room = Room {
-    columns: frame.columns,
-    rows: max(frame.rows - 1, 1),
-    usual_height: screen.desk.shown().problem.changed.height(),
-  }
-
-  (spots, marks) = (screen.spots(room, now), screen.marks())
-
-  var board = Frame.new((room.columns, room.rows))
-  drawing.draw_tree(edit board, spots, marks)
-  frame.put_frame(0, 0, board)
-  frame.put(0, room.rows, drawing.describe_hidden(spots, marks, room.columns, room.rows), bold)
-}
-
-fn Screen.spots(self, room: Room, now: Duration) -> List<Spot> {
-  attempt = @desk.shown()
-  match @motion {
-    :still => layout.arrange(attempt.position, room)
-    :announcing(_) => layout.arrange(motion.before_change(attempt.problem), room)
-    :sliding(from, since) => motion.slide(from, attempt.position, room, now - since)
-  }
-}
-
-fn Screen.marks(self) -> Marks {
-  attempt = @desk.shown()
-  if @motion is :announcing(_) {
-    :delete(value) = attempt.problem.change else return Marks {}
-    return Marks { leaving: value }
-  }
-
-  var marks = Marks { selected: attempt.position.selected().value() }
-  if attempt.hint() is some(hint) {
-    marks.hinted = attempt.position.tree.at(hint.move.route).value()
-  }
-
-  marks
 }
 
 fn cursor_line(desk: Desk, columns: Int) {
@@ -280,11 +159,11 @@ fn key_line(desk: Desk, columns: Int) {
   // Only one of these two can act at a time, and there's no room for both.
   aid = if desk.shown().is_solved() { "t textbook" } else { "h hint" }
   others = if desk.work is :lessons(_) { "s skip  p progress" } else { "s solve" }
-  (keys, fewer) = if desk.textbook is not none {
+  (all_keys, fewer) = if desk.textbook is not none {
     ("←→↓↑ walk  t or Esc back to your tree  q quit", "t back  q quit")
   } else {
     ("←→↓↑ walk  l/r rotate  u undo  {aid}  {others}  ? help  q quit", "? help  q quit")
   }
 
-  ui.label(if tui.display_width(keys) <= columns { keys } else { fewer }, style: muted)
+  ui.label(if tui.display_width(all_keys) <= columns { all_keys } else { fewer }, style: muted)
 }

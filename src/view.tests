@@ -1,5 +1,7 @@
 // A Session runs the view with no terminal.
 import uuid
+import extra/tui { Frame }
+import ./app { App }
 import ./assignment
 import ./attempt { Position }
 import ./commands { commands_for }
