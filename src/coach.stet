@@ -1,13 +1,54 @@
 // What the program says to the student.
+import extra/tui
 import ./app { Verdict }
 import ./attempt { Attempt, Position, Refusal }
 import ./commands { Command, commands_for }
-import ./desk { Work }
+import ./desk { Desk, Work }
 import ./hints { Hint, hint_for }
 import ./homework { Ending }
 import ./problems { Problem, rebalanced }
+import ./progress { Progress, passes_to_learn }
 import ./syllabus { Case, Lesson }
 import ./tree { Move, Side, Tree }
+
+pub const textbook_heading = "The textbook's tree:"
+pub const balanced = "Balanced!"
+
+const go_on = "Press Enter to go on."
+
+pub fn title(work: Work) -> Text {
+  match work {
+    :lessons(app) => lesson_title(app.progress)
+    :homework(homework) => "Step {homework.step} of {homework.assignment.steps.size}"
+  }
+}
+
+fn lesson_title(progress: Progress) -> Text {
+  lesson = progress.lesson()
+  cases = Case.all.filter(case => case.lesson == lesson)
+  passes = cases.sum(case => progress.standing(case).passes)
+  learned = pips(passes, cases.size * passes_to_learn)
+  "Lesson {Int(lesson) + 1} of {Lesson.all.size}: {lesson.title}  {learned}"
+}
+
+pub fn pips(done: Int, total: Int) -> Text { "●".repeat(done) + "○".repeat(total - done) }
+
+pub fn warn_unsaved(reason: Str) -> Text { "Progress isn't saved: {reason}" }
+
+pub fn count_reds(reds: Int) -> Text { "{reds.with_noun("node is", "nodes are")} red." }
+
+pub fn list_keys(desk: Desk, columns: Int) -> Text {
+  // Only one of these two can act at a time, and there's no room for both.
+  aid = if desk.shown().is_solved() { "t textbook" } else { "h hint" }
+  others = if desk.work is :lessons(_) { "s skip  p progress" } else { "s solve" }
+  (keys, fewer) = if desk.textbook is not none {
+    ("←→↓↑ walk  t or Esc back to your tree  q quit", "t back  q quit")
+  } else {
+    ("←→↓↑ walk  l/r rotate  u undo  {aid}  {others}  ? help  q quit", "? help  q quit")
+  }
+
+  if tui.display_width(keys) <= columns { keys } else { fewer }
+}
 
 // What's said of an unbalanced tree until the student asks for a hint.
 pub fn tip(work: Work) -> Str {
@@ -134,22 +175,6 @@ pub fn explain(hint: Hint, tree: Tree) -> Text {
   "{parent} is {red.lean(side)} taller on the {side.name}. {reason}"
 }
 
-pub fn compare_trees(attempt: Attempt) -> Text {
-  claim (result == "Same tree as the textbook's.")
-    == (attempt.position.tree == rebalanced(attempt.problem.changed))
-
-  if attempt.has_textbook_tree() {
-    "Same tree as the textbook's."
-  } else {
-    "Balanced, but the textbook's tree is different. Press t to see it."
-  }
-}
-
-pub fn compare_counts(attempt: Attempt) -> Text {
-  rotations = attempt.rotations.with_noun("rotation", "rotations")
-  "You took {rotations}, and the textbook takes {attempt.problem.par()}."
-}
-
 // Lists the rotations of an attempt that's by the textbook, as in "left at 10, right at 30".
 pub fn list_rotations(textbook: Attempt) -> Text {
   var rotations = List<Text>()
@@ -160,14 +185,54 @@ pub fn list_rotations(textbook: Attempt) -> Text {
   "Its rotations: {if rotations.is_empty() { "none" } else { rotations.join(", ") }}."
 }
 
-pub fn look_ahead(verdict: Verdict, case: Case) -> Text {
+// The first thing that's said of a balanced tree.
+pub fn judge(attempt: Attempt) -> Text {
+  if attempt.problem.par() == 0 { "No rotation needed." } else { compare_trees(attempt) }
+}
+
+// The rest of what's said of it.
+pub fn sum_up(work: Work) -> Text {
+  attempt = work.attempt()
+  if attempt.problem.par() == 0 {
+    outlook(work)
+  } else {
+    "{compare_counts(attempt)} {outlook(work)}"
+  }
+}
+
+fn compare_trees(attempt: Attempt) -> Text {
+  claim (result == "Same tree as the textbook's.")
+    == (attempt.position.tree == rebalanced(attempt.problem.changed))
+
+  if attempt.has_textbook_tree() {
+    "Same tree as the textbook's."
+  } else {
+    "Balanced, but the textbook's tree is different. Press t to see it."
+  }
+}
+
+fn compare_counts(attempt: Attempt) -> Text {
+  rotations = attempt.rotations.with_noun("rotation", "rotations")
+  "You took {rotations}, and the textbook takes {attempt.problem.par()}."
+}
+
+fn outlook(work: Work) -> Text {
+  match work {
+    :lessons(app) if app.verdict is some(verdict) => "{go_on}\n{look_ahead(verdict, app.case)}"
+    :homework(homework) if homework.ending() is some(ending) =>
+      "All steps done.\n{describe_ending(ending)}"
+    else => go_on
+  }
+}
+
+fn look_ahead(verdict: Verdict, case: Case) -> Text {
   var text = "That was a {case.title}."
   if verdict.outcome is not :clean { text.add(" You'll see more of those.") }
   if verdict.opened is some(lesson) { text.add(" A new lesson is open: {lesson.title}!") }
   text
 }
 
-pub fn describe_ending(ending: Ending) -> Text {
+fn describe_ending(ending: Ending) -> Text {
   match ending {
     :same => "This is the textbook's tree for the whole list."
     :different(step) =>

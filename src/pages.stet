@@ -1,6 +1,7 @@
 // The two pages that open over the tree: how to play, and how the student is doing.
 import extra/term_ui as ui
 import extra/tui { Style }
+import ./coach { pips }
 import ./desk { Work }
 import ./progress { Progress, passes_to_learn }
 import ./syllabus { Case }
@@ -93,8 +94,6 @@ fn how_to_play(last_lines: Str) {
   ui.text(rules)
   for line in diagram_and_keys.lines() + last_lines.lines() { ui.label(line) }
 }
-
-pub fn pips(done: Int, total: Int) -> Text { "●".repeat(done) + "○".repeat(total - done) }
 
 fn report(progress: Progress) {
   ui.label("Lesson  Case                      Learned  Chance of coming next", style: Style {

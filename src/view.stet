@@ -1,17 +1,13 @@
 // Lays the screen out, from the title to the line of keys.
 import extra/term_ui as ui
 import extra/tui { Run, Style }
-import ./attempt { Attempt }
 import ./board
 import ./coach
 import ./desk { Desk, Work }
 import ./drawing { alarm_style, hint_style }
-import ./homework { Homework }
 import ./keys
-import ./pages { pips }
-import ./progress { Progress, passes_to_learn }
+import ./pages
 import ./screen { Screen }
-import ./syllabus { Case, Lesson }
 
 const bold = Style { bold: true }
 const muted = Style { dim: true }
@@ -25,8 +21,6 @@ const advice_paragraphs = 3
 // With fewer rows, a warning takes the title's place, so that the board keeps one row for the
 // cursor and one to count what's out of view.
 const rows_for_title_and_warning = 9
-
-const go_on = "Press Enter to go on."
 
 const frame_time = 25ms
 
@@ -42,7 +36,7 @@ pub fn show(edit screen: Screen) {
   ui.with_size((columns, rows) => {
     if screen.save_error is none or rows >= rows_for_title_and_warning { title_line(desk.work) }
     if screen.save_error is some(reason) {
-      ui.label("Progress isn't saved: {reason}", style: alarm_style)
+      ui.label(coach.warn_unsaved(reason), style: alarm_style)
     }
 
     if is_announcing {
@@ -55,37 +49,24 @@ pub fn show(edit screen: Screen) {
     ui.canvas((edit frame) => board.draw(edit frame, screen, now))
     if is_announcing { ui.label("") } else { cursor_line(desk, columns) }
     advice_area(screen, columns, rows)
-    key_line(desk, columns)
+    ui.label(coach.list_keys(desk, columns), style: muted)
   })
 
   if screen.page is some(page) and not pages.show(page, screen.desk.work) { screen.page = none }
 }
 
 fn title_line(work: Work) {
-  title = match work {
-    :lessons(app) => lesson_title(app.progress)
-    :homework(homework) => "Step {homework.step} of {homework.assignment.steps.size}"
-  }
-
-  ui.row(style: Style { reverse: true }, () => ui.label(" {title}"))
-}
-
-fn lesson_title(progress: Progress) -> Text {
-  lesson = progress.lesson()
-  cases = Case.all.filter(case => case.lesson == lesson)
-  passes = cases.sum(case => progress.standing(case).passes)
-  learned = pips(passes, cases.size * passes_to_learn)
-  "Lesson {Int(lesson) + 1} of {Lesson.all.size}: {lesson.title}  {learned}"
+  ui.row(style: Style { reverse: true }, () => ui.label(" {coach.title(work)}"))
 }
 
 fn task_line(desk: Desk) {
   reds = desk.shown().position.tree.red_count()
   state = if desk.textbook is not none {
-    Run { text: "The textbook's tree:", style: textbook_style }
+    Run { text: coach.textbook_heading, style: textbook_style }
   } else if reds == 0 {
-    Run { text: "Balanced!", style: success_style }
+    Run { text: coach.balanced, style: success_style }
   } else {
-    Run { text: "{reds.with_noun("node is", "nodes are")} red.", style: alarm_style }
+    Run { text: coach.count_reds(reds), style: alarm_style }
   }
 
   ui.styled_text(
@@ -131,39 +112,14 @@ fn advice(screen: Screen) -> List<Run> {
   }
 
   match screen.desk.work {
-    :lessons(app) if attempt.is_solved() and app.verdict is some(verdict) =>
-      summary(attempt, "{go_on}\n{coach.look_ahead(verdict, app.case)}")
     // The tree on the screen is still the one from before the step.
     :homework(_) if screen.motion is :announcing(_) => []
-    :homework(homework) if attempt.is_solved() => homework_summary(homework)
+    _ if attempt.is_solved() =>
+      headed(coach.judge(attempt), success_style, coach.sum_up(screen.desk.work))
     else => [Run { text: coach.tip(screen.desk.work) }]
   }
 }
 
-fn homework_summary(homework: Homework) -> List<Run> {
-  ending = homework.ending() else return summary(homework.attempt, go_on)
-  summary(homework.attempt, "All steps done.\n{coach.describe_ending(ending)}")
-}
-
-// What's said of a balanced tree.
-fn summary(attempt: Attempt, outlook: Str) -> List<Run> {
-  if attempt.problem.par() == 0 { return headed("No rotation needed.", success_style, outlook) }
-  headed(coach.compare_trees(attempt), success_style, "{coach.compare_counts(attempt)} {outlook}")
-}
-
 fn headed(heading: Str, style: Style, rest: Str) -> List<Run> {
   [Run { text: "{heading}\n", style }, Run { text: rest }]
-}
-
-fn key_line(desk: Desk, columns: Int) {
-  // Only one of these two can act at a time, and there's no room for both.
-  aid = if desk.shown().is_solved() { "t textbook" } else { "h hint" }
-  others = if desk.work is :lessons(_) { "s skip  p progress" } else { "s solve" }
-  (all_keys, fewer) = if desk.textbook is not none {
-    ("←→↓↑ walk  t or Esc back to your tree  q quit", "t back  q quit")
-  } else {
-    ("←→↓↑ walk  l/r rotate  u undo  {aid}  {others}  ? help  q quit", "? help  q quit")
-  }
-
-  ui.label(if tui.display_width(all_keys) <= columns { all_keys } else { fewer }, style: muted)
 }

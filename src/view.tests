@@ -3,12 +3,14 @@ import uuid
 import extra/tui { Frame }
 import ./app { App }
 import ./assignment
-import ./attempt { Position }
+import ./attempt { Attempt, Position }
 import ./commands { commands_for }
 import ./helpers { every_tree, graduate, nodes_of, read_nodes, solve, tree_of, written }
 import ./hints { hint_for }
+import ./homework { Homework }
 import ./model { first_repair, repair_of }
-import ./progress { Standing }
+import ./progress { Progress, Standing }
+import ./syllabus { Case, Lesson }
 import ./tree { Move, Side, Tree }
 
 const same_tree = "Same tree as the textbook's."
