@@ -35,7 +35,9 @@ pub fn pips(done: Int, total: Int) -> Text { "●".repeat(done) + "○".repeat(t
 
 pub fn warn_unsaved(reason: Str) -> Text { "Progress isn't saved: {reason}" }
 
-pub fn count_reds(reds: Int) -> Text { "{reds.with_noun("node is", "nodes are")} red." }
+pub fn count_reds(tree: Tree) -> Text {
+  "{tree.red_count().with_noun("node is", "nodes are")} red."
+}
 
 pub fn list_keys(desk: Desk, columns: Int) -> Text {
   // Only one of these two can act at a time, and there's no room for both.

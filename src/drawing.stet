@@ -10,6 +10,7 @@ const height_style = Style { color: :cyan }
 const red_style = Style { color: :numbered(231), background: :red, bold: true }
 pub const alarm_style = Style { color: :red, bold: true }
 pub const hint_style = Style { color: :yellow, bold: true }
+pub const success_style = Style { color: :green, bold: true }
 
 const empty_notice = "The tree is empty."
 

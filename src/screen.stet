@@ -11,6 +11,27 @@ pub data Screen {
   save_error: Text? = none,
 }
 
+// What the student is looking at.
+pub type Stage =
+  // The tree from before the change, during the pause.
+  | announcing
+  // Their own tree, with a red node or with none.
+  | repairing
+  | balanced
+  | textbook
+
+pub fn Screen.stage(self) -> Stage {
+  match (@desk.textbook, @motion) {
+    (some(_), _) => :textbook
+    (none, :announcing(_)) => :announcing
+    (none, :still | :sliding(_, _)) => if @desk.shown().is_solved() {
+      :balanced
+    } else {
+      :repairing
+    }
+  }
+}
+
 // Every exercise that counts joins the unsaved ones, so this rises with each skip.
 spec fn unsaved_skips(work: Work) -> Int {
   :lessons(app) = work else return 0

@@ -718,7 +718,9 @@ fn Player.make(edit self, move: Move) {
   for command in commands_for(move, @attempt().position.cursor) { @screen.run(command, 0s) }
 }
 
-fn Player.advice(self) -> Text { advice(@screen).map(run => run.text).join("") }
+fn Player.advice(self) -> Text {
+  advice_for(@screen.desk, @screen.stage()).map(run => run.text).join("")
+}
 
 // Inserting these makes a tree of the same shape, with room for a new value in every gap.
 fn odd_values(tree: Tree) -> List<Int> {
