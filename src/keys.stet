@@ -1,4 +1,4 @@
-// What each key does.
+// What each key does. The keys that open, scroll and close a page are in pages.
 import extra/term_ui as ui
 import extra/tui { Key }
 import ./commands { Command }
@@ -26,11 +26,6 @@ pub fn handle(edit screen: Screen) {
   is_looking = screen.desk.textbook is not none
   if ui.is_pressed(:char('t')) or (is_looking and ui.is_pressed(:escape)) {
     screen.toggle_textbook(ui.elapsed())
-  }
-
-  if not is_looking and ui.is_pressed(:char('?')) { screen.page = :help }
-  if not is_looking and screen.desk.work is :lessons(_) and ui.is_pressed(:char('p')) {
-    screen.page = :progress
   }
 
   if ui.is_pressed(:char('q')) { ui.quit() }

@@ -6,7 +6,10 @@ import ./desk { Work }
 import ./progress { Progress, passes_to_learn }
 import ./syllabus { Case }
 
-pub type Page = help | progress
+pub table Page | key: Char | title: Str {
+  help         | '?'       | "How to play"
+  progress     | 'p'       | "Progress"
+}
 
 const wheel_lines = 3
 
@@ -45,31 +48,37 @@ const homework_help = """
   Homework doesn't count toward the lessons, and isn't saved.
   """
 
-// Returns false once the student closes it.
-pub fn show(page: Page, work: Work) -> Bool {
-  var is_open = true
-  title = if page is :help { "How to play" } else { "Progress" }
-  ui.dialog(page.name, title, width: :fixed(76), () => {
-    scrolling(() => {
-      match (page, work) {
-        (:help, :lessons(_)) => how_to_play(lesson_help)
-        (:help, :homework(_)) => how_to_play(homework_help)
-        (:progress, :lessons(app)) => report(app.progress)
-        (:progress, :homework(_)) => panic("homework has no progress")
-      }
+// Offers the pages that this kind of work has, and shows the one that's open, if any.
+pub fn offer(edit open: Page?, work: Work) {
+  match work {
+    :lessons(app) => {
+      offer_page(edit open, :help, Page.all, () => how_to_play(lesson_help))
+      offer_page(edit open, :progress, Page.all, () => report(app.progress))
+    }
+    :homework(_) => offer_page(edit open, :help, [:help], () => how_to_play(homework_help))
+  }
+}
 
+// The page's own key opens it, and the key of any page that's on offer closes it.
+fn offer_page(edit open: Page?, page: Page, on_offer: [Page], lines: fn()) {
+  if ui.is_pressed(:char(page.key)) { open = page }
+  if open != page { return }
+
+  ui.dialog(page.name, page.title, width: :fixed(76), () => {
+    scrolling(() => {
+      lines()
       ui.label("")
       ui.text("Esc closes this.", style: Style { dim: true })
     })
 
-    for key in [tui.Key.escape, :enter, :char(' '), :char('?'), :char('q')] {
-      if ui.is_pressed(key) { is_open = false }
+    for key in [tui.Key.escape, :enter, :char(' '), :char('q')] {
+      if ui.is_pressed(key) { open = none }
     }
 
-    if work is :lessons(_) and ui.is_pressed(:char('p')) { is_open = false }
+    for other in on_offer {
+      if ui.is_pressed(:char(other.key)) { open = none }
+    }
   })
-
-  is_open
 }
 
 // A dialog scrolls by itself, but not by the arrows, so its lines go in a column that does.

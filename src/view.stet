@@ -51,7 +51,7 @@ pub fn show(edit screen: Screen) {
     ui.label(coach.list_keys(desk, columns), style: muted)
   })
 
-  if screen.page is some(page) and not pages.show(page, screen.desk.work) { screen.page = none }
+  if stage is not :textbook { pages.offer(edit screen.page, desk.work) }
 }
 
 fn title_line(work: Work) {
