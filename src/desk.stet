@@ -14,6 +14,13 @@ pub fn Work.attempt(self) -> read Attempt {
   }
 }
 
+pub fn Work.has_unsaved(self) -> Bool {
+  match self {
+    :lessons(app) => not app.unsaved.is_empty()
+    :homework(_) => false
+  }
+}
+
 pub type Desk {
   pub work: Work,
   // The textbook's attempt at the same problem, while the student is looking at it.

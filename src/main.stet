@@ -9,7 +9,7 @@ import uuid
 import extra/term_ui as ui
 import ./app { App }
 import ./assignment { Assignment }
-import ./desk { Desk }
+import ./desk { Desk, Work }
 import ./homework { Homework }
 import ./screen { Screen }
 import ./storage { Place }
@@ -50,13 +50,22 @@ fn save(place: Place, edit app: App) {
   app.mark_saved(storage.save(place, app.progress, app.unsaved))
 }
 
+fn save_work(place: Place, edit work: Work) {
+  claim if succeeds { not work.has_unsaved() }
+
+  match edit work {
+    :lessons(app) => save(place, edit app)
+    // It has nothing to save.
+    :homework(_) => {}
+  }
+}
+
 // Practice goes on after a failure, and the save is tried again.
 fn autosave(place: Place, edit state: Screen) {
-  :lessons(app) = edit state.desk.work else panic("only lessons are saved")
   delay = if state.save_error is none { save_delay } else { retry_delay }
-  if not app.unsaved.is_empty() and ui.every("save after {delay}", delay) {
+  if state.desk.work.has_unsaved() and ui.every("save after {delay}", delay) {
     state.save_error = none
-    save(place, edit app) catch e {
+    save_work(place, edit state.desk.work) catch e {
       // The path would push the reason off the screen. It's printed if the last save fails too.
       state.save_error = if e is io.Error(failure) { "{failure.reason}" } else { "{e}" }
     }
@@ -98,8 +107,10 @@ fn practice(options: Options) -> ui.Ending {
     autosave(place, edit draft)
   })
 
-  :lessons(app) = edit state.desk.work else panic("only lessons are saved")
-  save(place, edit app) catch e { fail Failure { message: "can't save progress: {e}" } }
+  save_work(place, edit state.desk.work) catch e {
+    fail Failure { message: "can't save progress: {e}" }
+  }
+
   ending
 }
 
