@@ -1,5 +1,5 @@
 import ./commands { Action }
-import ./helpers { graduate, solve }
+import ./helpers { learned, solve }
 import ./syllabus { Case }
 
 test "a repair is counted once, even if it's undone and made again" {
@@ -50,7 +50,7 @@ test "after any commands, the hints finish the repair and Enter goes on" (
   commands: List<Command>,
   last_actions: List<Action>,
 ) {
-  var app = App.new(graduate(), seed, uuid.nil)
+  var app = App.new(learned(Case.all), seed, uuid.nil)
   for command in commands.first_items(40) {
     app.run(command) catch _ {}
   }

@@ -1,6 +1,6 @@
 import random
 import ./exercises { exercise_from, generate }
-import ./helpers { sketch, tree_of }
+import ./helpers { tree_of, written }
 import ./problems { Change }
 import ./syllabus { Case }
 
@@ -17,7 +17,7 @@ test "the textbook's repair is clean" {
   expect attempt.outcome() == :skipped
   attempt.walk_up()
   attempt.rotate(:right)
-  expect sketch(attempt.position.tree) == "(10 20 30)" and attempt.outcome() == :clean
+  expect written(attempt.position.tree) == "20(10,30)" and attempt.outcome() == :clean
 }
 
 test "a longer repair is accepted" {
@@ -34,7 +34,7 @@ test "a repair that ends in another tree than the textbook's is accepted" {
   // The textbook rotates right at 30, and leaves 40 as the root.
   var attempt = attempt_at([40, 30, 50, 20], :insert(10))
   attempt.rotate(:right)
-  expect sketch(attempt.position.tree) == "((10 20 .) 30 (. 40 50))"
+  expect written(attempt.position.tree) == "30(20(10,-),40(-,50))"
   expect attempt.outcome() == :clean
 }
 

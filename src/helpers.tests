@@ -3,7 +3,7 @@ import extra/tui { Frame }
 import ./app { App }
 import ./attempt { Position }
 import ./hints { textbook_hint }
-import ./progress { Progress, Standing }
+import ./progress { Progress }
 import ./syllabus { Case }
 import ./tree { Tree }
 
@@ -14,16 +14,7 @@ pub fn tree_of(values: [Int]) -> Tree {
   tree
 }
 
-// Writes a tree as "(1 2 (. 3 4))", where a dot is a missing child.
-pub fn sketch(tree: Tree) -> Text {
-  match tree {
-    :empty => "."
-    :node(:empty, value, :empty) => "{value}"
-    :node(left, value, right) => "({sketch(left)} {value} {sketch(right)})"
-  }
-}
-
-// Writes a tree as homework does, as in "2(1,3(-,4))".
+// Writes each node before its two children, as in "2(1,3(-,4))", where - is a missing child.
 pub fn written(tree: Tree) -> Text {
   match tree {
     :empty => "-"
@@ -46,6 +37,12 @@ pub fn every_tree(low: Int, high: Int) -> List<Tree> {
   trees
 }
 
+// The same shape with each value made odd, which leaves room for a new value in every gap.
+pub fn spread(tree: Tree) -> Tree {
+  :node(left, value, right) = tree else return :empty
+  :node(spread(left), 2 * value + 1, spread(right))
+}
+
 // Makes the textbook's repair, without asking for a hint.
 pub fn solve(edit app: App) {
   while textbook_hint(app.attempt.position.tree) is some(hint) {
@@ -55,9 +52,14 @@ pub fn solve(edit app: App) {
   }
 }
 
-// The progress of a student who has learned every case.
-pub fn graduate() -> Progress {
-  Progress { cases: Map.of(Case.all, case => (case, Standing { passes: 2 })) }
+// The progress of a student who has learned these cases, and tried no others.
+pub fn learned(cases: [Case]) -> Progress {
+  var progress = Progress {}
+  for case in cases {
+    for _ in 0..2 { progress.record(case, :clean) }
+  }
+
+  progress
 }
 
 // A node as the student sees it, such as "[20]" above "3!".

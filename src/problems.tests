@@ -1,6 +1,6 @@
 import random
 import ./exercises { generate }
-import ./helpers { every_tree, tree_of, written }
+import ./helpers { every_tree, spread, tree_of, written }
 import ./model { repair_of }
 import ./syllabus { Case }
 
@@ -20,18 +20,12 @@ test "a change that turns nothing red is its own answer, even if it empties the 
   expect problem.answer == problem.changed and problem.par() == 0
 }
 
-// Leaves room for a new value in every gap.
-fn doubled(tree: Tree) -> Tree {
-  :node(left, value, right) = tree else return :empty
-  :node(doubled(left), 2 * value, doubled(right))
-}
-
 test "every change to every small balanced tree has the model's answer" {
   size = each(0..=10)
   for tree in every_tree(0, size).filter(tree => tree.is_balanced()) {
-    for value in -1..2 * size {
-      change: Change = if value % 2 == 0 { :delete(value) } else { :insert(value) }
-      expect agrees_with_model(Problem.new(doubled(tree), change))
+    for value in 0..=2 * size {
+      change: Change = if value % 2 == 0 { :insert(value) } else { :delete(value) }
+      expect agrees_with_model(Problem.new(spread(tree), change))
     }
   }
 }

@@ -1,11 +1,4 @@
-fn learned(cases: [Case]) -> Progress {
-  var progress = Progress {}
-  for case in cases {
-    for _ in 0..2 { progress.record(case, :clean) }
-  }
-
-  progress
-}
+import ./helpers { learned }
 
 fn draws(progress: Progress) -> List<Case> {
   var rng = random.new(7), cases = List<Case>()

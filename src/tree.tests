@@ -1,10 +1,10 @@
-import ./helpers { sketch, tree_of }
+import ./helpers { tree_of, written }
 
 test "a rotation lifts one child, and hands its inner subtree across" {
   tree = tree_of([4, 2, 5, 1, 3])
-  expect sketch(tree) == "((1 2 3) 4 5)"
-  expect tree.rotated([], :right).map(after => sketch(after)) == "(1 2 (3 4 5))"
-  expect tree.rotated([:left], :left).map(after => sketch(after)) == "(((1 2 .) 3 .) 4 5)"
+  expect written(tree) == "4(2(1,3),5)"
+  expect tree.rotated([], :right).map(after => written(after)) == "2(1,4(3,5))"
+  expect tree.rotated([:left], :left).map(after => written(after)) == "4(3(2(1,-),-),5)"
 }
 
 test "a rotation needs a node, and a child to lift" {
@@ -32,7 +32,7 @@ test "every listed move can be made, and the opposite one takes it back" (values
 }
 
 test "a deleted node with two children is replaced by its successor" {
-  expect sketch(tree_of([2, 1, 5, 3, 4]).deleted(2)) == "(1 3 (4 5 .))"
+  expect written(tree_of([2, 1, 5, 3, 4]).deleted(2)) == "3(1,5(4,-))"
 }
 
 test "insertions and deletions match a set" (steps: List<(Bool, u8)>) {

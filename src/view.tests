@@ -3,9 +3,9 @@ import uuid
 import extra/tui { Frame }
 import ./app { App }
 import ./assignment
-import ./attempt { Attempt, Position }
+import ./attempt { Attempt, Outcome, Position }
 import ./commands { commands_for }
-import ./helpers { every_tree, graduate, nodes_of, read_nodes, solve, tree_of, written }
+import ./helpers { every_tree, learned, nodes_of, read_nodes, solve, spread, tree_of, written }
 import ./hints { hint_for }
 import ./homework { Homework }
 import ./model { first_repair, repair_of }
@@ -36,6 +36,11 @@ fn Player.attempt(self) -> read Attempt { @screen.desk.shown() }
 
 fn Player.app(self) -> App {
   if @screen.desk.work is :lessons(app) { app } else { panic("this is homework") }
+}
+
+// The exercises that have counted so far, since nothing here saves them.
+fn Player.counted(self) -> List<(Case, Outcome)> {
+  @app().unsaved.map(finished => (finished.case, finished.outcome))
 }
 
 fn Player.tree(self) -> Text { written(@attempt().position.tree) }
@@ -94,8 +99,8 @@ fn Player.follow_hints(edit self) -> Text {
 // A student who has just been given one of the largest trees, which has 32 nodes.
 fn Player.with_largest(size: (Int, Int)) -> Player {
   var seed: u64 = 0
-  while App.new(graduate(), seed, uuid.nil).case != :three_repairs { seed += 1 }
-  Player.new(graduate(), seed, size)
+  while App.new(learned(Case.all), seed, uuid.nil).case != :three_repairs { seed += 1 }
+  Player.new(learned(Case.all), seed, size)
 }
 
 // Makes a chain that runs down through these sides, and goes back up to the root.
@@ -215,7 +220,7 @@ test "after any keys, doing what the hints say finishes the repair" (
   seed: u64,
   keystrokes: List<Keystroke>,
 ) {
-  var player = Player.new(graduate(), seed)
+  var player = Player.new(learned(Case.all), seed)
   var screen = player.press(keystrokes.first_items(60).map(stroke => stroke.key).join(""))
   while not screen.contains("Balanced!") {
     rotations = player.attempt().rotations
@@ -236,7 +241,7 @@ test "after any keys, the heights, the red nodes and the hint are those of the t
   set_time_limit(120s)
 
   // Even a chain of 32 nodes fits on this screen.
-  var player = Player.new(graduate(), seed, (80, 74))
+  var player = Player.new(learned(Case.all), seed, (80, 74))
   _ = player.press(keystrokes.first_items(60).map(stroke => stroke.key).join(""))
   position = player.attempt().position
   expected = nodes_of(position, none)
@@ -266,7 +271,7 @@ test "the keys for the longest walk that a hint can need all show on 80 by 24" {
 }
 
 test "every new exercise fits on 80 by 24" (seed: u64) {
-  var player = Player.new(graduate(), seed)
+  var player = Player.new(learned(Case.all), seed)
   screen = player.press("")
   for value in player.attempt().position.tree.values() {
     expect screen.contains("({value})") or screen.contains("[{value}]")
@@ -274,7 +279,7 @@ test "every new exercise fits on 80 by 24" (seed: u64) {
 }
 
 test "a screen of any size can be drawn" (seed: u64, columns: u8, rows: u8) {
-  var player = Player.new(graduate(), seed, (Int(columns) % 100, Int(rows) % 30))
+  var player = Player.new(learned(Case.all), seed, (Int(columns) % 100, Int(rows) % 30))
   for keys in ["↓rh", "?", "?p"] { expect player.press(keys).lines().size <= Int(rows) % 30 }
 }
 
@@ -289,7 +294,7 @@ test "the cursor stays in view on a small screen" (
   keystrokes: List<Keystroke>,
   has_save_failed: Bool,
 ) {
-  var player = Player.new(graduate(), seed, (20, 8))
+  var player = Player.new(learned(Case.all), seed, (20, 8))
   player.screen.save_error = if has_save_failed { "the disk is full" } else { none }
   for stroke in keystrokes.first_items(30) {
     screen = player.press(stroke.key)
@@ -400,7 +405,7 @@ test "the arrows walk the textbook's tree, and other keys do nothing there" {
   screen = player.press("↑")
   for key in ["l", "r", "u", "h", "s", "\r", " ", "p", "?"] { expect player.press(key) == screen }
   expect player.press("t") == own and player.app().unsaved == app.unsaved
-  expect app.unsaved.map(finished => (finished.case, finished.outcome)) == [(:right_right, :clean)]
+  expect player.counted() == [(:right_right, :clean)]
 }
 
 test "while a node is red, t only says to balance the tree first" {
@@ -425,7 +430,7 @@ test "a repair is compared with the textbook's by its tree, and both counts are 
 }
 
 test "the longest summary of a lesson's repair shows whole, above the whole tree" {
-  var progress = graduate(), seed: u64 = 0
+  var progress = learned(Case.all), seed: u64 = 0
   progress.cases[:two_repairs] = Standing { passes: 1, trouble: 4 }
   while App.new(progress, seed, uuid.nil).case != :two_repairs { seed += 1 }
   var player = Player.new(progress, seed, (each(80, 120, 300), 24))
@@ -456,8 +461,7 @@ test "homework goes step by step, and ends on the textbook's tree" {
   }
 
   expect player.press("\r").contains("Step 3 of 3")
-  expect read_nodes(player.frame()).filter(node => node.is_painted_red).map(node => node.label)
-    == ["[30]"]
+  expect player.red_labels() == ["[30]"]
   expect player.press("\r").contains("It isn't balanced yet. Press h for a hint, or s to have it")
   expect player.press("t").contains("Balance the tree first.") and player.tree() == "30(10(-,20),-)"
 
@@ -478,8 +482,7 @@ test "homework goes on from the student's own tree, and the end names where it d
   expect player.tree() == "20(10,40(30,50))" and player.press("t") == own
 
   _ = player.press("\r")
-  expect read_nodes(player.frame()).filter(node => node.is_painted_red).map(node => node.label)
-    == ["(40)"]
+  expect player.red_labels() == ["(40)"]
   end = player.press("→l")
   expect player.tree() == "30(20(10,-),50(40,60))" and end.contains(same_tree)
   expect end.contains(
@@ -612,8 +615,7 @@ test "a lesson's hint starts at a lopsided root, and is a fumble like any other"
   end = player.press("→l")
   expect player.tree() == "67(64,85(83,86))"
   expect end.contains("You took 3 rotations, and the textbook takes 1.")
-  expect player.app().unsaved.map(finished => (finished.case, finished.outcome))
-    == [(:right_right, :hinted)]
+  expect player.counted() == [(:right_right, :hinted)]
 }
 
 test "the higher of two lopsided nodes gets the hint, but s and t keep to the textbook" {
@@ -676,10 +678,8 @@ fn Player.red_labels(edit self) -> List<Text> {
   read_nodes(@frame()).filter(node => node.is_painted_red).map(node => node.label)
 }
 
-// The progress of a student who has learned the earlier lessons, and tried nothing else.
-fn starting(lesson: Lesson) -> Progress {
-  learned = Case.all.filter(case => Int(case.lesson) < Int(lesson))
-  Progress { cases: Map.of(learned, case => (case, Standing { passes: 2 })) }
+fn cases_before(lesson: Lesson) -> List<Case> {
+  Case.all.filter(case => Int(case.lesson) < Int(lesson))
 }
 
 test "homework's tip says to finish a zigzag whose first half turned a node red" {
@@ -702,15 +702,14 @@ test "the tip is the usual one if a zigzag's first half turned nothing red" {
 }
 
 test "a lesson's tip says to finish a zigzag too, and seeing it isn't a fumble" {
-  var player = Player.new(starting(:zigzags), 6)
+  var player = Player.new(learned(cases_before(:zigzags)), 6)
   screen = unwrapped(player.press("→→r"))
   expect screen.contains("Inserted 79.") and player.red_labels() == ["(74)", "[78]"]
   expect screen.contains(finish_the_zigzag) and not screen.contains("lowest red node")
 
   _ = player.press("↑l")
   expect player.tree() == "43(30(12,40(37,-)),78(74(62,-),86(79,95)))"
-  expect player.app().unsaved.map(finished => (finished.case, finished.outcome))
-    == [(:right_left, :clean)]
+  expect player.counted() == [(:right_left, :clean)]
 }
 
 // These two draw nothing, so a test can afford to call them for thousands of trees.
@@ -722,10 +721,10 @@ fn Player.advice(self) -> Text {
   advice_for(@screen.desk, @screen.stage()).map(run => run.text).join("")
 }
 
-// Inserting these makes a tree of the same shape, with room for a new value in every gap.
-fn odd_values(tree: Tree) -> List<Int> {
+// Inserting these in order makes the tree again.
+fn top_down(tree: Tree) -> List<Int> {
   :node(left, value, right) = tree else return []
-  [2 * value + 1] + odd_values(left) + odd_values(right)
+  [value] + top_down(left) + top_down(right)
 }
 
 test "on the textbook's way, the tip names the lowest red node unless its repair would lead back" {
@@ -735,7 +734,7 @@ test "on the textbook's way, the tip names the lowest red node unless its repair
   for tree in trees.filter(tree => tree.is_balanced()) {
     for value in 0..=2 * tree.values().size {
       step = if value % 2 == 0 { "{value}" } else { "d{value}" }
-      var player = Player.with_homework(step, from: list_of(odd_values(tree)))
+      var player = Player.with_homework(step, from: list_of(top_down(spread(tree))))
       for hint in copy player.attempt().problem.repair {
         before = copy player.attempt().position.tree
         player.make(hint.move)
@@ -755,7 +754,7 @@ test "in every lesson, the tip says to finish a zigzag exactly when h would" {
   lesson = each(Lesson.all)
   var seed: u64 = 0, halfway_trees = 0
   while halfway_trees < 3 {
-    var player = Player.new(starting(lesson), seed)
+    var player = Player.new(learned(cases_before(lesson)), seed)
     for move in player.attempt().position.tree.moves() {
       player.make(move)
       if not player.attempt().is_solved() {
@@ -783,8 +782,7 @@ test "a repeated s skips one exercise, and neither ends nor restarts the next on
 
   expect player.wait(475ms).contains("Inserting 75…")
   expect player.wait(25ms).contains("Inserted 75.")
-  expect player.app().unsaved.map(finished => (finished.case, finished.outcome))
-    == [(:right_right, :skipped)]
+  expect player.counted() == [(:right_right, :skipped)]
 
   report = player.press("p")
   expect report.contains("left-left insertion       ○○        33%")
@@ -796,7 +794,7 @@ test "s skips as soon as another key has ended the pause" {
   var player = Player.new(Progress {}, 1)
   expect player.tap("").contains("Inserting 86…")
   expect player.tap("↑s").contains("Inserting 75…")
-  expect player.app().unsaved.map(finished => finished.outcome) == [:skipped]
+  expect player.counted() == [(:right_right, :skipped)]
 }
 
 test "in homework, s doesn't wait for the pause" {
@@ -990,8 +988,7 @@ test "after a repair is undone, Enter goes on in a lesson, where it has been cou
   var player = Player.new(Progress {}, 1)
   expect player.press("lu").contains("2 nodes are red.")
   expect player.tap("\r").contains("Inserting 75…")
-  expect player.app().unsaved.map(finished => (finished.case, finished.outcome))
-    == [(:right_right, :clean)]
+  expect player.counted() == [(:right_right, :clean)]
 }
 
 test "after a repair is undone, Enter is refused in homework" {
