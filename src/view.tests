@@ -1,89 +1,14 @@
-// A Session runs the view with no terminal.
 import uuid
-import extra/tui { Frame }
 import ./app { App }
-import ./assignment
-import ./attempt { Attempt, Outcome, Position }
+import ./attempt { Position }
 import ./commands { commands_for }
-import ./helpers { every_tree, learned, nodes_of, read_nodes, solve, spread, tree_of, written }
+import ./helpers { every_tree, learned, nodes_of, read_nodes, solve, spread, tree_of }
 import ./hints { hint_for }
-import ./homework { Homework }
 import ./model { first_repair, repair_of }
 import ./progress { Progress, Standing }
 import ./syllabus { Case, Lesson }
 import ./tree { Move, Side, Tree }
-
-const same_tree = "Same tree as the textbook's."
-const different_tree = "Balanced, but the textbook's tree is different. Press t to see it."
-
-type Player { screen: Screen, session: ui.Session }
-
-fn Player.new(take progress: Progress, seed: u64, size: (Int, Int) = (80, 24)) -> Player {
-  Player {
-    screen: Screen { desk: Desk.new(:lessons(App.new(progress, seed, uuid.nil))) },
-    session: ui.Session.new(size),
-  }
-}
-
-fn Player.with_homework(steps: Str, from: Str? = none, size: (Int, Int) = (80, 24)) -> Player {
-  Player {
-    screen: Screen { desk: Desk.new(:homework(Homework.new(assignment.parse(from, steps)))) },
-    session: ui.Session.new(size),
-  }
-}
-
-fn Player.attempt(self) -> read Attempt { @screen.desk.shown() }
-
-fn Player.app(self) -> App {
-  if @screen.desk.work is :lessons(app) { app } else { panic("this is homework") }
-}
-
-// The exercises that have counted so far, since nothing here saves them.
-fn Player.counted(self) -> List<(Case, Outcome)> {
-  @app().unsaved.map(finished => (finished.case, finished.outcome))
-}
-
-fn Player.tree(self) -> Text { written(@attempt().position.tree) }
-
-fn Player.frame(edit self) -> Frame {
-  edit screen = @screen
-  @session.render((edit provider) => with ui.View = edit provider { show(edit screen) })
-}
-
-// Returns the text on the screen after this long.
-fn Player.wait(edit self, time: Duration) -> Text {
-  @session.advance(time)
-  @frame().text()
-}
-
-// Returns the text on the screen just after these keys. The arrows are written as they're shown.
-fn Player.tap(edit self, keys: Str) -> Text {
-  @session.send_keys(
-    keys.replace("↑", "\x1b[A").replace("↓", "\x1b[B").replace("→", "\x1b[C").replace("←", "\x1b[D")
-  )
-  @wait(0s)
-}
-
-// The same, once the tree has come to rest.
-fn Player.press(edit self, keys: Str) -> Text {
-  var text = @tap(keys)
-  while @screen.motion is not :still { text = @wait(1s) }
-  text
-}
-
-// Asks for a hint, and presses the keys that the screen says to.
-fn Player.follow_hint(edit self) -> Text {
-  screen = @press("h").lines().map(line => line.trim()).join(" ")
-  instruction = screen.cut_text("Hint: ").1 else panic("there's no hint")
-  var keys = ""
-  for word in (instruction.cut_text("Press ").1 else panic("there are no keys")).words() {
-    (key, times) = word.cut_text("×")
-    keys.add(key.repeat(times?.to_int() else 1))
-    if key == "l" or key == "r" { break }
-  }
-
-  @press(keys)
-}
+import ./on_screen/player { Keystroke, Player, different_tree, list_of, same_tree, unwrapped }
 
 // Follows the hints to the end, and lists them as in "left at 10, right at 30".
 fn Player.follow_hints(edit self) -> Text {
@@ -95,26 +20,6 @@ fn Player.follow_hints(edit self) -> Text {
 
   rotations.join(", ")
 }
-
-// A student who has just been given one of the largest trees, which has 32 nodes.
-fn Player.with_largest(size: (Int, Int)) -> Player {
-  var seed: u64 = 0
-  while App.new(learned(Case.all), seed, uuid.nil).case != :three_repairs { seed += 1 }
-  Player.new(learned(Case.all), seed, size)
-}
-
-// Makes a chain that runs down through these sides, and goes back up to the root.
-fn Player.tangle(edit self, sides: [Side]) {
-  for side in sides {
-    for _ in 0..32 { @screen.desk.run(:act(:rotate(side))) }
-    @screen.desk.run(:act(:walk_down(side)))
-  }
-
-  for _ in sides { @screen.desk.run(:act(:walk_up)) }
-}
-
-// The screen's words, whichever rows they were wrapped onto.
-fn unwrapped(screen: Str) -> Text { screen.words().list().join(" ") }
 
 fn zigzag(steps: Size) -> List<Side> {
   List.filled_by(steps, at => if at % 2 == 0 { Side.right } else { Side.left })
@@ -187,33 +92,6 @@ test "the repair that opens a lesson says so" {
   var player = Player.new(progress, 3)
   screen = player.press("→→l")
   expect screen.contains("A new lesson is open: Zigzags!") and screen.contains("Lesson 2 of 5")
-}
-
-test "the help fits, and takes the keys until it's closed" {
-  var player = Player.new(Progress {}, 3)
-  before = player.press("")
-  help = player.press("?→→l")
-  expect help.contains("show your progress") and help.contains("Esc closes this.")
-  expect help.contains("show the textbook's tree") and help.contains("--steps")
-  expect player.press("\x1b") == before
-}
-
-test "the progress page shows that a skipped case is now likelier" {
-  var player = Player.new(Progress {}, 3)
-  expect player.press("p").contains("right-right insertion     ○○        50%")
-  report = player.press("psp")
-  expect report.contains("right-right insertion     ○○        67%  needs practice")
-  expect report.contains("left-right zigzag         ○○       not open yet")
-}
-
-table Keystroke | key: Str {
-  up            | "↑"
-  down          | "↓"
-  left          | "←"
-  right         | "→"
-  rotate_left   | "l"
-  rotate_right  | "r"
-  undo          | "u"
 }
 
 test "after any keys, doing what the hints say finishes the repair" (
@@ -536,17 +414,6 @@ test "no key harms an empty tree" {
   expect read_nodes(player.frame()).map(node => node.label) == ["[999]"]
 }
 
-test "homework's help fits, and neither it nor the screen offers p" {
-  var player = Player.with_homework("1")
-  expect not player.press("").contains("progress")
-  help = player.press("?")
-  expect help.contains("solve this step") and help.contains("show the textbook's tree")
-  expect help.contains("Esc closes this.") and not help.contains("progress")
-  expect player.press("p") == help
-}
-
-fn list_of(values: [Int]) -> Text { values.map(value => "{value}").join(" ") }
-
 // The depths and values of a balanced tree of this height with the fewest nodes, from `low` up.
 fn sparsest(height: Int, low: Int, depth: Int = 0) -> List<(Int, Int)> {
   if height <= 0 { return [] }
@@ -673,10 +540,6 @@ const finish_the_zigzag = "If you're halfway through a zigzag, finish it first. 
   + "Repairing the node that just turned red would undo it."
 
 const start_at_the_bottom = "Start at the lowest red node, and work from the bottom up."
-
-fn Player.red_labels(edit self) -> List<Text> {
-  read_nodes(@frame()).filter(node => node.is_painted_red).map(node => node.label)
-}
 
 fn cases_before(lesson: Lesson) -> List<Case> {
   Case.all.filter(case => Int(case.lesson) < Int(lesson))
@@ -885,103 +748,6 @@ test "in a short window, whatever else is showing, each node is drawn or counted
     expect shown.any(label => label.starts_with("["))
     expect screen.contains("Progress isn't save") == has_save_failed
   }
-}
-
-const close_line = "Esc closes this."
-
-test "the arrows scroll the help in a short window, and it opens at its top again" {
-  var player = Player.new(Progress {}, 1, (80, 16))
-  tree = player.press("")
-  top = player.press("?")
-  expect top.contains("The number under a node") and not top.contains(close_line)
-  expect not player.press("↓").contains("The number under a node")
-  expect player.press("↓".repeat(30)).contains(close_line)
-  expect not player.press("↑").contains(close_line)
-  expect player.press("\x1b") == tree and tree.contains("[67]")
-  expect player.press("?") == top
-}
-
-test "the arrows scroll the progress page in a short window" {
-  var player = Player.new(Progress {}, 1, (80, 12))
-  expect not player.press("p").contains(close_line)
-  expect player.press("↓".repeat(30)).contains(close_line)
-}
-
-// The lines that show inside the border of the page that's open, without any scroll bar.
-fn page_lines(screen: Str) -> List<Text> {
-  rows = screen.lines()
-  top = rows.find_where(row => row.contains("╭ ")) else panic("no page is open")
-  (before, title) = rows[top].cut_text("╭ ")
-  left = before.char_count() + 2
-  right = left + (title?.cut_text("╮").0.char_count() else panic("no page is open"))
-  bottom = rows.find_where(row => row.contains("╰")) else panic("the page has no end")
-  rows[top + 1..bottom].map(row => {
-    cells = row.char_list()[left..right].filter(cell => cell != '┃')
-    cells.map(cell => "{cell}").join("").trim_end()
-  })
-}
-
-type OpenPage = lesson_help | homework_help | progress
-
-// Returns a student who's away from the root, where any arrow would move them, and the page's key.
-fn Player.before_page(page: OpenPage, size: (Int, Int)) -> (Player, Str) {
-  var player = if page is :homework_help {
-    Player.with_homework("25", from: "50 20 60 10 30", size: size)
-  } else {
-    Player.new(Progress {}, 3, size)
-  }
-
-  _ = player.press("←")
-  (player, if page is :progress { "p" } else { "?" })
-}
-
-test "in any window, the arrows show all of each page a line at a time, and stop at its ends" {
-  set_time_limit(120s)
-  (page, columns) = (each(OpenPage.all), each(20, 80, 120))
-  var (player, key) = Player.before_page(page, (columns, each(8, 13, 16, 17, 23, 24)))
-  tree = player.press("")
-  var screens: List<List<Text>> = [page_lines(player.press(key))]
-  var read = copy screens[0]
-  while not read.join(" ").ends_with(close_line) {
-    lines = page_lines(player.press("↓"))
-    expect lines[..lines.size - 1] == read.last_items(lines.size - 1)
-    read.push(lines[lines.size - 1])
-    screens.push(lines)
-  }
-
-  expect page_lines(player.press("↓↓←→")) == screens.last()
-  for lines in reverse screens[..screens.size - 1] { expect page_lines(player.press("↑")) == lines }
-  expect page_lines(player.press("↑↑←→")) == screens[0]
-  expect page_lines(player.press("↓")) == (screens.get(1) else screens[0])
-  expect player.press("\x1b") == tree and page_lines(player.press(key)) == screens[0]
-
-  // A narrow window cuts and wraps the lines, but a wide one has shown every word.
-  if columns >= 80 {
-    player.session.resize((columns, 40))
-    expect unwrapped(read.join(" ")) == unwrapped(page_lines(player.press("")).join(" "))
-  }
-}
-
-const page_down = "\x1b[6~"
-const page_up = "\x1b[5~"
-
-test "Page Down scrolls a page by a screen, and the wheel by three lines, even over its border" {
-  var (player, key) = Player.before_page(each(OpenPage.all), (80, 8))
-  top = page_lines(player.press(key))
-  expect page_lines(player.press(page_down))[0] == top.last()
-  expect page_lines(player.press(page_up)) == top
-
-  pointer = each("40;4", "3;4", "78;4", "40;1", "40;8")
-  expect page_lines(player.press("\x1b[<65;{pointer}M"))[..3] == top[3..]
-  expect page_lines(player.press("\x1b[<64;{pointer}M")) == top
-}
-
-test "each key that closes a page does so when it's scrolled too" {
-  var (player, key) = Player.before_page(each(OpenPage.all), (80, 8))
-  tree = player.press("")
-  _ = player.press(key + page_down)
-  expect player.press(each("\x1b", "\r", " ", "q", "?", key)) == tree
-  expect not player.session.has_quit()
 }
 
 test "after a repair is undone, Enter goes on in a lesson, where it has been counted" {
