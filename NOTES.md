@@ -8,7 +8,7 @@
 5. The same tree always gets the same rotation as its hint, however I reached it.
    - The hint rotates the lopsided node that's nearest the root toward its shorter side, and of several that are equally near, the one with the smallest value. A node is lopsided if its sides differ in height by three or more.
    - It passes over a lopsided node whose taller child leans the other way by two or more, since the next hint would undo that rotation.
-   - With no other lopsided node, it works from the bottom up, as the textbook does, except that it finishes what looks like a half-done zigzag before a lower red node.
+   - With no other lopsided node, it works from the bottom up, as the textbook does, except that where the tree looks halfway through a zigzag, it finishes that before a lower red node.
 6. No tip tells me to take back the first half of the textbook's zigzag. Whenever `h` would say "halfway through a zigzag", the tip says to finish it first, in every lesson and in homework, even if a stray rotation made that shape.
 7. In a window of at least 20 columns by 8 rows, once a slide has ended, I can see where I am, however lopsided the tree is.
    - The node that I'm on is in view. Below 10 rows, or 11 while saves are failing, there may be no room for its height and its `!`.

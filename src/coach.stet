@@ -54,7 +54,7 @@ pub fn list_keys(desk: Desk, columns: Int) -> Text {
 
 // What's said of an unbalanced tree until the student asks for a hint.
 pub fn tip(work: Work) -> Str {
-  if hint_for(work.attempt().position.tree)?.reason == :half_turned { return zigzag_tip }
+  if hint_for(work.attempt().position.tree)?.reason == :halfway { return zigzag_tip }
   match work {
     :lessons(app) => lesson_tip(app.progress.lesson())
     :homework(_) => homework_tip
@@ -169,7 +169,7 @@ pub fn explain(hint: Hint, tree: Tree) -> Text {
     :level => "Its child {child} is level, so lift {child} above {parent}."
     :zigzag =>
       "Its child {child} leans {side.opposite().name}, which makes a zigzag. Straighten that first."
-    :half_turned => "Its child {child} is red too, as it can be halfway through a zigzag. "
+    :halfway => "Its child {child} is red too, as it can be halfway through a zigzag. "
       + "Lift {child} above {parent}."
     :lopsided => "That's lopsided, so lift {child} above {parent} first."
   }

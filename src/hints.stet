@@ -8,6 +8,9 @@ import ./tree { Move, Side, Tree, is_avl, levels, rotation, subtree, through, ti
 // A node is lopsided if one side is at least this much taller.
 const lopsided_lean = 3
 
+// A lopsided node is passed over if its taller child leans the other way by at least this much.
+const swing_back_lean = 2
+
 // The shape at the red node that a hint works on.
 pub type Reason =
   // Its taller child leans the same way as it does.
@@ -16,8 +19,8 @@ pub type Reason =
   | level
   // Its taller child leans the other way, so the hint rotates that child.
   | zigzag
-  // Its taller child is red too, as the first half of a zigzag can leave it.
-  | half_turned
+  // Its taller child is red too, as it can be halfway through a zigzag.
+  | halfway
   // It's lopsided, so it comes before any red node below it.
   | lopsided
 
@@ -68,10 +71,8 @@ pub fn hint_for(tree: Tree) -> Hint? {
   lopsided_hint(tree) else textbook_hint(tree)
 }
 
-// Lowers the lopsided node that's nearest the root, or the leftmost of several.
-//
-// It passes over one whose taller child leans the other way by two or more. Lifting that child
-// would leave it lopsided in the same place, and the next hint would undo this one, forever.
+// Lowers the lopsided node that's nearest the root, or the leftmost of several, passing over any
+// that would swing back.
 fn lopsided_hint(tree: Tree) -> Hint? {
   claim if result is some(hint) { lowers_lopsided(hint, tree) }
   claim every route: [Side] {
@@ -89,7 +90,7 @@ fn lopsided_hint(tree: Tree) -> Hint? {
 
   :node(left, _, right) = tree else return none
   heavy = taller_side(tree)
-  if tree.lean(heavy) >= lopsided_lean and tree.child(heavy).lean(heavy) >= -1 {
+  if tree.lean(heavy) >= lopsided_lean and not would_swing_back(tree, heavy) {
     return Hint { move: Move { route: [], direction: heavy.opposite() }, reason: :lopsided }
   }
 
@@ -100,9 +101,15 @@ fn lopsided_hint(tree: Tree) -> Hint? {
   }
 }
 
+// Lifting such a child would leave it lopsided in the same place, and the next hint would undo this
+// one, forever.
+fn would_swing_back(tree: Tree, heavy: Side) -> Bool {
+  tree.child(heavy).lean(heavy.opposite()) >= swing_back_lean
+}
+
 // The textbook's rule is to repair a red node that has no red below it. It needs one exception. The
 // first half of a zigzag can turn the child red, and repairing that child would undo the first
-// half, forever. So a zigzag that's half done is finished first.
+// half, forever. So a tree that's halfway through a zigzag has that finished first.
 pub fn textbook_hint(tree: Tree) -> Hint? {
   // There's a hint for as long as any node is red.
   claim (result is none) == is_avl(tree)
@@ -114,13 +121,13 @@ pub fn textbook_hint(tree: Tree) -> Hint? {
   }
 
   claim if result is some(hint) {
-    rotation(tree, hint.move.route, hint.move.direction) == after_hint(tree)
+    rotation(tree, hint.move.route, hint.move.direction) == after_textbook_hint(tree)
   }
 
   :node(left, _, right) = tree else return none
   heavy = taller_side(tree)
   lower_root = Move { route: [], direction: heavy.opposite() }
-  if is_half_turned(tree, heavy) { return Hint { move: lower_root, reason: :half_turned } }
+  if is_halfway_on(tree, heavy) { return Hint { move: lower_root, reason: :halfway } }
   if textbook_hint(left) is some(hint) { return hint.below(:left) }
   if textbook_hint(right) is some(hint) { return hint.below(:right) }
   if not tree.is_red() { return none }
@@ -137,8 +144,9 @@ fn taller_side(tree: Tree) -> Side {
   if tree.lean(:left) > 0 { :left } else { :right }
 }
 
+// Whether the root looks halfway through a zigzag on this side, with that child red too.
 // A fresh insertion can also leave two reds in a line, but never above a level grandchild.
-fn is_half_turned(tree: Tree, heavy: Side) -> Bool {
+fn is_halfway_on(tree: Tree, heavy: Side) -> Bool {
   child = tree.child(heavy)
   tree.lean(heavy) >= 2 and child.lean(heavy) == 2 and child.child(heavy).lean(heavy) == 0
 }

@@ -27,8 +27,8 @@ test "of two reds after an insertion, the lower one is repaired" {
 }
 
 test "a zigzag is finished even if its first half turns the child red" {
-  expect advice([5, 2, 6, 1, 4, 3]) == "zigzag left 2, half_turned right 5"
-  expect advice([2, 5, 1, 6, 3, 4]) == "zigzag right 5, half_turned left 2"
+  expect advice([5, 2, 6, 1, 4, 3]) == "zigzag left 2, halfway right 5"
+  expect advice([2, 5, 1, 6, 3, 4]) == "zigzag right 5, halfway left 2"
 }
 
 test "hints start at the top of a chain, and the textbook still starts at the bottom" {

@@ -1,7 +1,9 @@
 // One change to a balanced tree, and the textbook's repair of it.
 part proofs/problems
 
-import ./hints { Hint, after_hint, followed, is_halfway, lopsidedness, lowered, textbook_repair }
+import ./hints {
+  Hint, after_textbook_hint, followed, is_halfway, lopsidedness, lowered, textbook_repair,
+}
 import ./tree { Tree, deletion, in_order, insertion, is_avl, is_search_tree, levels, tilt }
 
 pub type Change = insert(Int) | delete(Int)
@@ -88,7 +90,7 @@ pub fn Problem.new(take before: Tree, change: Change) -> Problem {
     invariant followed(changed, repair[..done]) == answer and in_order(answer) == in_order(changed)
     invariant follows_change(answer) and goal(answer) == rebalanced(changed)
 
-    proof hint_after_change(answer)
+    proof textbook_hint_after_change(answer)
     proof never_lopsided(answer)
     answer = answer.rotated(hint.move.route, hint.move.direction)
       else panic("a hint can always be followed")

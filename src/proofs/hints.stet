@@ -1,6 +1,6 @@
 // Why the hints can't go around in a circle.
 //
-// No hint raises the sum of all the nodes' heights, and a `straight` or `half_turned` one lowers
+// No hint raises the sum of all the nodes' heights, and a `straight` or `halfway` one lowers
 // it. The others can't put that off forever: a `zigzag` is followed at once by one that lowers it,
 // and a `level` one reduces how far the red nodes are out of balance.
 //
@@ -44,16 +44,17 @@ spec fn keeps_heights(after: Tree, before: Tree) -> Bool {
   levels(after) == levels(before) and total_height(after) == total_height(before)
 }
 
+// The reason that `textbook_hint` gives.
 spec fn next_reason(tree: Tree) -> Reason? {
   claim (result is none) == is_avl(tree)
 
   :node(left, _, right) = tree else return none
   if tilt(tree) >= 2 and tilt(left) == 2 and left is :node(outer, _, _) and tilt(outer) == 0 {
-    return :half_turned
+    return :halfway
   }
 
   if tilt(tree) <= -2 and tilt(right) == -2 and right is :node(_, _, outer) and tilt(outer) == 0 {
-    return :half_turned
+    return :halfway
   }
 
   if next_reason(left) is some(reason) { return reason }
@@ -64,7 +65,7 @@ spec fn next_reason(tree: Tree) -> Reason? {
   if outward < 0 { :zigzag } else if outward == 0 { :level } else { :straight }
 }
 
-// Falls with each hint that leaves the total height as it was.
+// Falls with each `textbook_hint` that leaves the total height as it was.
 spec fn wait(tree: Tree) -> Int {
   match next_reason(tree) {
     some(:level) => 2 + total_excess(tree)
@@ -77,11 +78,12 @@ spec fn is_closer(after: Tree, before: Tree) -> Bool {
   is_no_worse = keeps_heights(after, before) and lopsidedness(after) <= lopsidedness(before)
   match next_reason(before) {
     some(:level) => is_no_worse and total_excess(after) < total_excess(before)
-    some(:zigzag) => is_no_worse and next_reason(after) is some(:straight | :half_turned)
+    some(:zigzag) => is_no_worse and next_reason(after) is some(:straight | :halfway)
     else => is_lower(after, before)
   }
 }
 
+// The root looks halfway through a zigzag.
 pub spec fn is_halfway(tree: Tree) -> Bool {
   :node(left, _, right) = tree else return false
   (tilt(tree) >= 2 and tilt(left) == 2 and left is :node(outer, _, _) and tilt(outer) == 0)
@@ -97,12 +99,12 @@ pub spec fn lowered(tree: Tree) -> Tree {
   }
 }
 
-// Where the next hint leads.
-pub spec fn after_hint(tree: Tree) -> Tree {
+// Where `textbook_hint` leads. A student's hint can differ, if a node is lopsided.
+pub spec fn after_textbook_hint(tree: Tree) -> Tree {
   :node(left, value, right) = tree else return :empty
   if is_halfway(tree) { return lowered(tree) }
-  if not is_avl(left) { return :node(after_hint(left), value, right) }
-  if not is_avl(right) { return :node(left, value, after_hint(right)) }
+  if not is_avl(left) { return :node(after_textbook_hint(left), value, right) }
+  if not is_avl(right) { return :node(left, value, after_textbook_hint(right)) }
   if tilt(tree) > 0 and tilt(left) < 0 { return :node(lowered(left), value, right) }
   if tilt(tree) < 0 and tilt(right) > 0 { return :node(left, value, lowered(right)) }
   lowered(tree)

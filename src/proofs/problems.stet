@@ -1,10 +1,14 @@
-// Why following the hints ends in the textbook's tree.
+// Why a student who only follows the hints ends in the textbook's tree.
 //
-// Hints have one rule that the textbook lacks, which is to finish a zigzag that's half turned.
-// After one change to a balanced tree, that shape only appears halfway through a real zigzag.
+// The hints have two rules that the textbook lacks, and neither matters on the textbook's way from
+// one change to a balanced tree:
+// - `textbook_hint` first finishes a zigzag that looks halfway done. That shape only appears
+//   halfway through a real zigzag, as most of these lemmas go to show.
+// - `hint_for`, which a student is shown, first lowers a lopsided node, and is otherwise
+//   `textbook_hint`. By `never_lopsided`, there's no such node.
 part of problems
 
-// The textbook's tree, even if it's halfway through a zigzag. No hint changes this.
+// The textbook's tree, even from halfway through a zigzag. Following `textbook_hint` keeps it.
 spec fn goal(tree: Tree) -> Tree {
   claim if is_avl(tree) { result == tree }
 
@@ -48,10 +52,10 @@ proof fn one_repair(tree: Tree) {
   claim levels(goal(tree)) == levels(tree) - if tilt(taller_child(tree)) == 0 { 0 } else { 1 }
 }
 
-proof fn hint_when_ready(tree: Tree) {
+proof fn textbook_hint_when_ready(tree: Tree) {
   require is_ready(tree)
 
-  spec after = after_hint(tree)
+  spec after = after_textbook_hint(tree)
   claim goal(after) == goal(tree)
   claim is_avl(after)
     or (is_ready(after) and levels(after) == levels(tree) and tilt(taller_child(after)) != 0)
@@ -59,22 +63,23 @@ proof fn hint_when_ready(tree: Tree) {
   one_repair(tree)
 }
 
-proof fn hint_after_deletion(tree: Tree) {
+proof fn textbook_hint_after_deletion(tree: Tree) {
   require follows_deletion(tree) and not is_avl(tree)
 
-  spec after = after_hint(tree)
+  spec after = after_textbook_hint(tree)
   claim follows_deletion(after) and goal(after) == goal(tree)
   claim levels(after) == levels(tree) or (is_avl(after) and levels(after) == levels(tree) - 1)
 
   if is_ready(tree) {
     one_repair(tree)
-    hint_when_ready(tree)
+    textbook_hint_when_ready(tree)
   } else if tree is :node(left, _, right) {
-    hint_after_deletion(if is_avl(left) { right } else { left })
+    textbook_hint_after_deletion(if is_avl(left) { right } else { left })
   }
 }
 
-// A subtree that's still too tall from the insertion leans, so nothing above it looks half turned.
+// A subtree that's still too tall from the insertion leans, so nothing above it looks halfway
+// through a zigzag.
 proof fn leans_after_insertion(tree: Tree) {
   require follows_insertion(tree)
 
@@ -90,20 +95,20 @@ proof fn leans_after_insertion(tree: Tree) {
   }
 }
 
-proof fn hint_after_insertion(tree: Tree) {
+proof fn textbook_hint_after_insertion(tree: Tree) {
   require follows_insertion(tree) and not is_avl(tree)
 
-  spec after = after_hint(tree)
+  spec after = after_textbook_hint(tree)
   claim follows_insertion(after) and goal(after) == goal(tree)
 
   leans_after_insertion(tree)
   if is_ready(tree) {
-    hint_when_ready(tree)
+    textbook_hint_when_ready(tree)
   } else if tree is :node(left, _, right) {
     child = if is_avl(left) { right } else { left }
-    hint_after_insertion(child)
+    textbook_hint_after_insertion(child)
     leans_after_insertion(child)
-    leans_after_insertion(after_hint(child))
+    leans_after_insertion(after_textbook_hint(child))
   }
 }
 
@@ -155,11 +160,15 @@ proof fn fresh_change(tree: Tree, change: Change) {
   }
 }
 
-proof fn hint_after_change(tree: Tree) {
+proof fn textbook_hint_after_change(tree: Tree) {
   require follows_change(tree) and not is_avl(tree)
-  claim follows_change(after_hint(tree)) and goal(after_hint(tree)) == goal(tree)
+  claim follows_change(after_textbook_hint(tree)) and goal(after_textbook_hint(tree)) == goal(tree)
 
-  if follows_insertion(tree) { hint_after_insertion(tree) } else { hint_after_deletion(tree) }
+  if follows_insertion(tree) {
+    textbook_hint_after_insertion(tree)
+  } else {
+    textbook_hint_after_deletion(tree)
+  }
 }
 
 proof fn never_lopsided(tree: Tree) {
