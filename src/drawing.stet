@@ -5,6 +5,13 @@ import ./layout { Spot }
 // The values that stand out, apart from the red ones.
 pub data Marks { selected: Int? = none, hinted: Int? = none, leaving: Int? = none }
 
+table Edge | arrow: Str {
+  top      | "↑"
+  bottom   | "↓"
+  left     | "←"
+  right    | "→"
+}
+
 const branch_style = Style { dim: true }
 const height_style = Style { color: :cyan }
 const red_style = Style { color: :numbered(231), background: :red, bold: true }
@@ -46,7 +53,7 @@ fn draw_branch(edit frame: Frame, parent: Spot, child: Spot) {
 fn draw_height(edit frame: Frame, spot: Spot) {
   style = if spot.is_red { alarm_style } else { height_style }
   frame.put(height_column(spot), spot.row + 1, "{spot.height}", style)
-  if spot.is_red { frame.put(spot.column + 1, spot.row + 1, "!", style) }
+  if spot.is_red { frame.put(last_column(spot), spot.row + 1, "!", style) }
 }
 
 fn draw_node(edit frame: Frame, spot: Spot, marks: Marks) {
@@ -62,17 +69,20 @@ fn draw_node(edit frame: Frame, spot: Spot, marks: Marks) {
 fn label_column(spot: Spot) -> Int { spot.column - "{spot.value}".size }
 
 // Where the first digit of its height goes, which can be further left.
-fn height_column(spot: Spot) -> Int { spot.column + 1 - "{spot.height}".size }
+fn height_column(spot: Spot) -> Int { last_column(spot) - "{spot.height}".size }
+
+// Where the closing bracket goes, with any ! below it.
+fn last_column(spot: Spot) -> Int { spot.column + 1 }
 
 // Says how many nodes are off each edge of a frame of this size, as in "↓ 5 more (2 red)". If
 // that's too long for the frame, the edges share one count, and then the word "more" goes.
 pub fn describe_hidden(spots: [Spot], marks: Marks, columns: Int, rows: Int) -> Text {
   var parts = List<Text>(), arrows = "", all_hidden = List<Spot>()
-  for arrow in ["↑", "↓", "←", "→"] {
-    hidden = spots.filter(spot => edge_passed(spot, marks, columns, rows) == arrow)
+  for edge in Edge.all {
+    hidden = spots.filter(spot => edge_passed(spot, marks, columns, rows) == edge)
     if hidden.is_empty() { continue }
-    parts.push("{arrow} {hidden.size} more{describe_reds(hidden)}")
-    arrows.add(arrow)
+    parts.push("{edge.arrow} {hidden.size} more{describe_reds(hidden)}")
+    arrows.add(edge.arrow)
     all_hidden.extend(hidden)
   }
 
@@ -90,10 +100,10 @@ fn describe_reds(hidden: [Spot]) -> Text {
 
 // A node is out of view unless all of it fits, since its height and its ! say whether it's red.
 // The selected one is shown even if there's no row for those.
-fn edge_passed(spot: Spot, marks: Marks, columns: Int, rows: Int) -> Str? {
+fn edge_passed(spot: Spot, marks: Marks, columns: Int, rows: Int) -> Edge? {
   last_row = if spot.value == marks.selected { spot.row } else { spot.row + 1 }
-  if spot.row < 0 { return "↑" }
-  if last_row >= rows { return "↓" }
-  if min(label_column(spot), height_column(spot)) < 0 { return "←" }
-  if spot.column + 1 >= columns { "→" } else { none }
+  if spot.row < 0 { return :top }
+  if last_row >= rows { return :bottom }
+  if min(label_column(spot), height_column(spot)) < 0 { return :left }
+  if last_column(spot) >= columns { :right } else { none }
 }
