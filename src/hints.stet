@@ -101,8 +101,8 @@ fn lopsided_hint(tree: Tree) -> Hint? {
   }
 }
 
-// Lifting such a child would leave it lopsided in the same place, and the next hint would undo this
-// one, forever.
+// Whether lifting the taller child would leave it lopsided the other way, in the same place. The
+// next hint would then undo this one, forever.
 fn would_swing_back(tree: Tree, heavy: Side) -> Bool {
   tree.child(heavy).lean(heavy.opposite()) >= swing_back_lean
 }

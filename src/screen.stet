@@ -15,9 +15,11 @@ pub data Screen {
 pub type Stage =
   // The tree from before the change, during the pause.
   | announcing
-  // Their own tree, with a red node or with none.
+  // Their own tree, while a node is red.
   | repairing
+  // Their own tree, once none is.
   | balanced
+  // The textbook's tree, in place of theirs.
   | textbook
 
 pub fn Screen.stage(self) -> Stage {
