@@ -8,6 +8,19 @@ import ../syllabus { Case }
 import ../tree { Side }
 import ./player { Keystroke, Player, different_tree, unwrapped }
 
+test "the first exercise in README.md goes as it says" {
+  var player = Player.new(Progress {}, 1)
+  expect player.press("").contains("Inserted 86. 2 nodes are red.")
+  lines = player.press("→l").lines().map(line => line.trim_end())
+  expect lines[1] == "Inserted 86. Balanced!"
+  expect lines[19..23] == [
+    "On 85: left height 1, right height 1",
+    "Same tree as the textbook's.",
+    "You took 1 rotation, and the textbook takes 1. Press Enter to go on.",
+    "That was a right-right insertion.",
+  ]
+}
+
 test "an exercise is shown, hinted at and solved" {
   var player = Player.new(Progress {}, 3)
   first = player.press("")
